@@ -1,0 +1,105 @@
+// A design is a machine on paper: its trays, where each face goes from each of them, and how many
+// dice the bell's pan must collect.
+
+pub const dice_count = 100
+pub const max_trays = 8
+
+pub type Face = Int where 1 <= it <= 6
+pub type Quota = Int where 1 <= it <= dice_count
+
+pub const faces: List<Face> = [1, 2, 3, 4, 5, 6]
+
+// Somewhere that a die can be. The trays are numbered from 0 at the top.
+pub type Place = tray(Size) | pan
+
+// Where each face goes, from the ones to the sixes. A face that stays leads to the tray itself.
+pub type Exits = [Place; 6]
+
+pub type Design { pub readonly trays: List<Exits>, pub readonly quota: Quota }
+  claim 1 <= @trays.size <= max_trays
+  // No chute ends in thin air.
+  claim every exits in @trays {
+    every exit in exits { exit.is_within(@trays.size) }
+  }
+
+// Whether a machine with this many trays has the place.
+pub fn Place.is_within(self, tray_count: Int) -> Bool {
+  match self {
+    :tray(tray) => tray < tray_count
+    :pan => true
+  }
+}
+
+// The classic experiment: one tray retires its sixes until no die is left.
+pub fn Design.new() -> Design {
+  Design { trays: [[:tray(0), :tray(0), :tray(0), :tray(0), :tray(0), :pan]], quota: dice_count }
+}
+
+// Returns none if there are too few or too many trays, or if a chute leads nowhere.
+pub fn Design.of(trays: List<Exits>, quota: Quota) -> Design? {
+  if trays.is_empty() or trays.size > max_trays { return none }
+  if not trays.all(exits => exits.all(exit => exit.is_within(trays.size))) { return none }
+  Design { trays, quota }
+}
+
+pub fn Design.has(self, place: Place) -> Bool { place.is_within(@trays.size) }
+
+// Where a die goes when it rolls this face.
+pub fn Design.destination(self, from: Place, face: Face) -> Place {
+  require @has(from)
+  claim @has(result)
+
+  match from {
+    :tray(tray) => @trays[tray][face - 1]
+    :pan => :pan
+  }
+}
+
+pub fn Design.set_quota(edit self, quota: Quota) { @quota = quota }
+
+// Sends one face of a tray to a place. No other face changes its way.
+pub fn Design.connect(edit self, tray: Size, face: Face, to: Place) {
+  require tray < @trays.size and @has(to)
+  claim @trays.size == old @trays.size
+  claim every other in 0..@trays.size {
+    every side in 0..6 {
+      @trays[other][side]
+        == if other == tray and side == face - 1 { to } else { (old @trays)[other][side] }
+    }
+  }
+
+  @trays[tray][face - 1] = to
+}
+
+// Adds a tray at the bottom, with no chutes in or out.
+pub fn Design.add_tray(edit self) {
+  require @trays.size < max_trays
+
+  added = Place.tray(@trays.size)
+  @trays.push([added; 6])
+}
+
+// The trays below move up, and faces that led to the removed tray now stay where they are.
+pub fn Design.remove_tray(edit self, removed: Size) {
+  require removed < @trays.size and @trays.size > 1
+
+  var kept = List<Exits>()
+  for tray in 0..@trays.size - 1 {
+    invariant kept.size == tray
+    invariant every exits in kept { exits.all(exit => exit.is_within(@trays.size - 1)) }
+
+    var exits = @trays[if tray < removed { tray } else { tray + 1 }]
+    for edit exit in exits { exit = after_removal(exit, removed, tray) }
+    kept.push(exits)
+  }
+
+  @trays = kept
+}
+
+fn after_removal(exit: Place, removed: Size, own_tray: Size) -> Place {
+  match exit {
+    :tray(tray) if tray == removed => :tray(own_tray)
+    :tray(tray) if tray > removed => :tray(tray - 1)
+    else => exit
+  }
+}

@@ -1,0 +1,18 @@
+// Designs for other tests to share.
+import ./design { Design, Face, Place, Quota, max_trays }
+
+pub data Sketch { extra_trays: u8, chutes: List<(u8, Face, u8)>, quota: Quota }
+
+// Turns generated numbers into a design, by the same edits that a person makes.
+pub fn Sketch.build(self) -> Design {
+  var built = Design()
+  for _ in 0..Int(@extra_trays) % max_trays { built.add_tray() }
+  count = built.trays.size
+  for (from, face, to) in @chutes {
+    row = Int(to) % (count + 1)
+    built.connect(Int(from) % count, face, if row == count { Place.pan } else { Place.tray(row) })
+  }
+
+  built.set_quota(@quota)
+  built
+}
