@@ -44,6 +44,11 @@ pub fn Design.of(trays: List<Exits>, quota: Quota) -> Design? {
 
 pub fn Design.has(self, place: Place) -> Bool { place.is_within(@trays.size) }
 
+// The trays from the top down, and then the pan.
+pub fn Design.places(self) -> List<Place> {
+  List.filled_by(@trays.size, tray => Place.tray(tray)) + [:pan]
+}
+
 // Where a die goes when it rolls this face.
 pub fn Design.destination(self, from: Place, face: Face) -> Place {
   require @has(from)

@@ -1,0 +1,28 @@
+#board {
+  display: block;
+  width: 100%;
+  user-select: none;
+}
+
+text { text-anchor: middle; fill: #f7f0df }
+.name { font: 700 18px var(--font-heading); fill: var(--tint) }
+.pan .name { font-size: 15px }
+.count { font-size: 14px; font-weight: 600; font-variant-numeric: tabular-nums }
+.quota { font-size: 11px; opacity: 0.8 }
+
+.shelf {
+  fill: color-mix(in srgb, var(--tint) 9%, #0b1f1b);
+  stroke: color-mix(in srgb, var(--tint) 65%, var(--felt));
+  stroke-width: 1.5;
+}
+
+.socket { fill: #0004; stroke: var(--tint); stroke-opacity: 0.35; stroke-width: 0.8 }
+
+.pipe { fill: none; stroke-linejoin: round }
+.wall { stroke: color-mix(in srgb, var(--tint) 75%, var(--felt)) }
+.bore { stroke: color-mix(in srgb, var(--tint) 22%, var(--felt)) }
+
+.pipe-label, .exit { --die-body: var(--tint) }
+.exit.stays { --die-body: #ffffff0d; --die-edge: #fff4; --die-pips: #fff8 }
+
+#dice { pointer-events: none }

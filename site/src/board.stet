@@ -1,0 +1,114 @@
+// The drawing of the machine.
+import ./cabinet { Bell, Cabinet }
+import ./chutes { Chute }
+import ./design { Place, dice_count, faces }
+import ./die { Die, tint }
+import ./layout { board_height, board_width, shelf_left, shelf_width }
+import ./notation { letter }
+import ./workbench
+
+const name_middle = shelf_left + 22.0
+const faces_middle = shelf_left + shelf_width - 40.0
+
+pub view Board() {
+  <svg id="board" viewBox="0 0 {board_width} {board_height}" role="group" aria-label="The machine">
+    <Cabinet/>
+    for chute in workbench.chutes key (chute.from, chute.to) { <Pipe chute={chute}/> }
+    for chute in workbench.chutes key (chute.from, chute.to) { <PipeLabel chute={chute}/> }
+    for tray in 0..workbench.design.trays.size { <Tray tray={tray}/> }
+    <Pan/>
+    <Dice/>
+  </svg>
+}
+
+view Pipe(chute: Chute) {
+  live points = chute.course.map(point => "{point.x},{point.y}").join(" ")
+
+  <g class="pipe tint-{tint(chute.to)}">
+    <polyline class="wall" points={@points} stroke-width={chute.width() + 2.0}/>
+    <polyline class="bore" points={@points} stroke-width={chute.width() - 1.0}/>
+  </g>
+}
+
+view PipeLabel(chute: Chute) {
+  <g class="pipe-label tint-{tint(chute.to)}" data-chute="{letter(chute.from)}{letter(chute.to)}">
+    for index, face in chute.faces key face {
+      at = chute.label_position(index)
+      <Die face={face} x={at.x} y={at.y} size={12.0}/>
+    }
+  </g>
+}
+
+view Tray(tray: Size) {
+  live place = Place.tray(tray)
+
+  <g class="tray tint-{tint(@place)}">
+    <Shelf place={@place} name={letter(@place)}/>
+    for face in faces {
+      to = workbench.design.destination(@place, face)
+      <g class="exit tint-{tint(to)}" class.stays={to == @place}>
+        <Die
+          face={face}
+          x={faces_middle + 22.0 * F64((face - 1) % 3 - 1)}
+          y={middle_of(@place) + (if face <= 3 { -11.0 } else { 11.0 })}
+          size={19.0}
+        />
+      </g>
+    }
+  </g>
+}
+
+view Pan() {
+  live size = workbench.layout.die_size() - 1.0
+
+  <g class="pan tint-0">
+    <Shelf place={:pan} name="Pan"/>
+    <text class="quota" x={name_middle} y={middle_of(:pan) + 21.0}>
+      "of {workbench.design.quota}"
+    </text>
+    for seat in 0..workbench.design.quota {
+      at = workbench.layout.seat(:pan, seat)
+      <rect
+        class="socket"
+        x={at.x - @size / 2.0}
+        y={at.y - @size / 2.0}
+        width={@size}
+        height={@size}
+        rx={@size / 5.0}
+      />
+    }
+    <Bell
+      x={faces_middle}
+      y={middle_of(:pan)}
+      size={min(workbench.layout.shelf_height() - 8.0, 62.0)}
+    />
+  </g>
+}
+
+view Shelf(place: Place, name: Str) {
+  <rect
+    class="shelf"
+    x={shelf_left}
+    y={workbench.layout.top(place)}
+    width={shelf_width}
+    height={workbench.layout.shelf_height()}
+    rx="8"
+  />
+  <text class="name" x={name_middle} y={middle_of(place) - 7.0}>{name}</text>
+  <text class="count" x={name_middle} y={middle_of(place) + 9.0}>
+    {if place == :tray(0) { dice_count } else { 0 }}
+  </text>
+}
+
+view Dice() {
+  <g id="dice">
+    for seat in 0..dice_count {
+      at = workbench.layout.seat(:tray(0), seat)
+      <Die face={faces[seat % 6]} x={at.x} y={at.y} size={workbench.layout.die_size()}/>
+    }
+  </g>
+}
+
+fn middle_of(place: Place) -> F64 {
+  workbench.layout.top(place) + workbench.layout.shelf_height() / 2.0
+}

@@ -1,0 +1,100 @@
+// The course of each chute in the drawing. One to the next shelf drops straight down. The others go
+// down the right side or up the left, in a lane for each destination, so none crosses a tray.
+import ./design { Design, Face, Place, faces }
+import ./layout { Layout, Point, board_width, shelf_left, shelf_width }
+
+// The room that each face takes on a chute's label.
+const label_pitch = 13.0
+
+pub data Chute { from: Place, to: Place, faces: List<Face>, course: List<Point> = [] }
+
+pub fn lay_chutes(design: Design, layout: Layout) -> List<Chute> {
+  plan = plan_chutes(design)
+  plan.map(chute => Chute { ..chute, course: course_of(chute, plan, layout) })
+}
+
+// A drop is wide enough for its faces to sit side by side.
+pub fn Chute.width(self) -> F64 {
+  if @is_drop() { label_pitch * F64(@faces.size) + 14.0 } else { 15.0 }
+}
+
+// Where to mark the chute with one of its faces.
+pub fn Chute.label_position(self, index: Int) -> Point {
+  if @is_drop() {
+    across = label_pitch * (F64(index) - F64(@faces.size - 1) / 2.0)
+    return @course[0].mix(@course[1], 0.5) + Point { x: across, y: 0.0 }
+  }
+
+  point_along(@course, length_of(@course[..2]) + label_pitch * F64(index))
+}
+
+fn Chute.is_drop(self) -> Bool { @course.size == 2 }
+
+// How many shelves the chute goes down. It's negative for one that goes up.
+fn Chute.fall(self, layout: Layout) -> Int { layout.level(@to) - layout.level(@from) }
+
+pub fn length_of(course: [Point]) -> F64 {
+  var length = 0.0
+  for i in 1..course.size { length += (course[i] - course[i - 1]).length() }
+  length
+}
+
+// The point at this distance along a course, or its end if it's shorter than that.
+pub fn point_along(course: [Point], distance: F64) -> Point {
+  var left = distance
+  for i in 1..course.size {
+    length = (course[i] - course[i - 1]).length()
+    if left < length { return course[i - 1].mix(course[i], left / length) }
+    left -= length
+  }
+
+  course[course.size - 1]
+}
+
+fn plan_chutes(design: Design) -> List<Chute> {
+  var plan = List<Chute>()
+  for from in design.places() {
+    for to in design.places() {
+      leaving = faces.filter(face => design.destination(from, face) == to)
+      if to != from and not leaving.is_empty() { plan.push(Chute { from, to, faces: leaving }) }
+    }
+  }
+
+  plan
+}
+
+fn course_of(chute: Chute, plan: [Chute], layout: Layout) -> List<Point> {
+  (from, to, fall) = (chute.from, chute.to, chute.fall(layout))
+  if fall == 1 {
+    x = board_width / 2.0
+    return [Point { x, y: layout.bottom(from) }, Point { x, y: layout.top(to) }]
+  }
+
+  reach = lane_offset(chute, plan, layout)
+  if fall > 0 {
+    detour(shelf_left + shelf_width, reach, layout.bottom(from) - 15.0, layout.top(to) + 15.0)
+  } else {
+    detour(shelf_left, -reach, layout.top(from) + 15.0, layout.bottom(to) - 15.0)
+  }
+}
+
+fn detour(edge: F64, reach: F64, start: F64, end: F64) -> List<Point> {
+  lane = edge + reach
+  [
+    Point { x: edge, y: start },
+    Point { x: lane, y: start },
+    Point { x: lane, y: end },
+    Point { x: edge, y: end },
+  ]
+}
+
+// How far the chute's lane is from the trays. The further a lane goes, the further out it is.
+fn lane_offset(chute: Chute, plan: [Chute], layout: Layout) -> F64 {
+  is_rising = chute.fall(layout) < 0
+  same_side =
+    plan.filter(other => if is_rising { other.fall(layout) < 0 } else { other.fall(layout) > 1 })
+  lanes = Set.of(same_side.map(other => layout.level(other.to)))
+  own = layout.level(chute.to)
+  inner_lanes = lanes.count(level => if is_rising { level > own } else { level < own })
+  17.0 + F64(inner_lanes) * min(18.0, 45.0 / F64(max(lanes.size - 1, 1)))
+}
