@@ -5,8 +5,12 @@
 :root {
   --font-heading: "Iowan Old Style", "Palatino Linotype", Palatino, Georgia, "Liberation Serif", serif;
   --felt: #14352e;
-  --paper: light-dark(#f8f3e7, #171512);
-  --gold: light-dark(#c48712, #f2c14e);
+  --paper: #f8f3e7;
+  --gold: #c48712;
+}
+
+@media (prefers-color-scheme: dark) {
+  :root { --paper: #171512; --gold: #f2c14e }
 }
 
 html, body { background: var(--paper) }

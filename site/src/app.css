@@ -26,3 +26,5 @@ h1 { font-size: 1.75rem; line-height: 1.1 }
 }
 
 .machine { grid-area: machine }
+.editor { grid-area: editor }
+.results { grid-area: results; display: grid; gap: 0.9rem; min-width: 0 }

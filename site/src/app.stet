@@ -1,4 +1,8 @@
+import widgets/tooltips
 import ./board { Board }
+import ./editor { Editor }
+import ./wording
+import ./workbench
 
 view Page() {
   <main>
@@ -9,7 +13,14 @@ view Page() {
       </hgroup>
     </header>
     <div class="bench">
+      <Editor class="editor"/>
       <div class="machine"><Board/></div>
+      <div class="results">
+        if wording.warning(workbench.dead_ends) is some(warning) {
+          <p class="alert danger" role="alert">{warning}</p>
+        }
+      </div>
     </div>
+    <tooltips.Tooltips/>
   </main>
 }

@@ -26,3 +26,8 @@ text { text-anchor: middle; fill: #f7f0df }
 .exit.stays { --die-body: #ffffff0d; --die-edge: #fff4; --die-pips: #fff8 }
 
 #dice { pointer-events: none }
+
+.selected .shelf { stroke: var(--tint); stroke-width: 3 }
+.dead-end .shelf { fill: #38191a; stroke: #ff7a6b; stroke-dasharray: 7 4 }
+.flag path { fill: #c9372a; stroke: #ffd9d3; stroke-width: 1 }
+.flag text { font-size: 11px; font-weight: 700; fill: white }

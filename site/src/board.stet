@@ -41,9 +41,16 @@ view PipeLabel(chute: Chute) {
 
 view Tray(tray: Size) {
   live place = Place.tray(tray)
+  live is_dead_end = workbench.dead_ends.has(tray)
 
-  <g class="tray tint-{tint(@place)}">
+  <g
+    class="tray tint-{tint(@place)}"
+    class.selected={tray == workbench.selected_tray}
+    class.dead-end={@is_dead_end}
+    on.pointerdown={workbench.select(tray)}
+  >
     <Shelf place={@place} name={letter(@place)}/>
+    if @is_dead_end { <Flag y={workbench.layout.top(@place)}/> }
     for face in faces {
       to = workbench.design.destination(@place, face)
       <g class="exit tint-{tint(to)}" class.stays={to == @place}>
@@ -55,6 +62,13 @@ view Tray(tray: Size) {
         />
       </g>
     }
+  </g>
+}
+
+view Flag(y: F64) {
+  <g class="flag" transform="translate({shelf_left + shelf_width - 122.0} {y - 15.0})">
+    <path d="M0 0H122L116 8L122 16H0Z"/>
+    <text x="58" y="12">"No way to the bell"</text>
   </g>
 }
 

@@ -60,6 +60,16 @@ pub fn Design.destination(self, from: Place, face: Face) -> Place {
   }
 }
 
+// The other trays that have a chute into this one.
+pub fn Design.feeders(self, tray: Size) -> List<Size> {
+  var feeders = List<Size>()
+  for other, exits in @trays {
+    if other != tray and exits.has(:tray(tray)) { feeders.push(other) }
+  }
+
+  feeders
+}
+
 pub fn Design.set_quota(edit self, quota: Quota) { @quota = quota }
 
 // Sends one face of a tray to a place. No other face changes its way.

@@ -1,9 +1,75 @@
-// The design that's being worked on.
+// The design that's being worked on, and every way to change it.
+import storage
+import extra/undo { History }
 import ./chutes { lay_chutes }
-import ./design { Design }
+import ./design { Design, Face, Place, Quota, max_trays }
 import ./layout { Layout }
+import ./notation
+import ./reach
 
-pub var design = Design()
+// This is only read as the page opens, so each tab can work on a design of its own.
+live saved = storage.slot<Text>("design", "")
+
+pub var design = notation.parse(@saved.value) else Design()
+pub var selected_tray: Size = 0
+var history = History<Design>.new()
+
+// Whether the latest edit changed only the quota. A slider makes dozens of those, and Undo takes
+// them back together.
+var is_tuning = false
 
 pub live layout = Layout(@design.trays.size)
 pub live chutes = lay_chutes(@design, @layout)
+pub live dead_ends = reach.dead_ends(@design)
+pub live can_add_tray = @design.trays.size < max_trays
+pub live can_remove_tray = @design.trays.size > 1
+pub live can_undo = @history.can_undo()
+pub live can_redo = @history.can_redo()
+
+pub fn select(tray: Size) { @selected_tray = tray }
+
+pub fn connect(tray: Size, face: Face, to: Place) { change(it => it.connect(tray, face, to)) }
+
+pub fn set_quota(quota: Quota) { change(it => it.set_quota(quota)) }
+
+pub fn load(other: Design) {
+  @is_tuning = false
+  change(it => it = other)
+  @is_tuning = false
+}
+
+pub fn add_tray() {
+  if not @can_add_tray { return }
+  change(it => it.add_tray())
+  @selected_tray = @design.trays.size - 1
+}
+
+pub fn remove_selected_tray() {
+  tray = @selected_tray
+  if @can_remove_tray { change(it => it.remove_tray(tray)) }
+}
+
+pub fn undo() {
+  if @history.undo(edit @design) { after_change() }
+}
+
+pub fn redo() {
+  if @history.redo(edit @design) { after_change() }
+}
+
+fn change(make_change: fn(edit Design)) {
+  var changed = @design
+  make_change(edit changed)
+  if changed == @design { return }
+  is_quota_change = changed.trays == @design.trays
+  if not (is_quota_change and @is_tuning) { @history.record(@design) }
+  @design = changed
+  after_change()
+  @is_tuning = is_quota_change
+}
+
+fn after_change() {
+  @is_tuning = false
+  @selected_tray = min(@selected_tray, @design.trays.size - 1)
+  @saved.set(notation.write(@design))
+}

@@ -1,0 +1,82 @@
+import test_tabs { css, open_tab, role }
+import ./steps { faces_on, open_design }
+
+with test_tabs
+
+test "a new tray is flagged until it has a way to the bell" {
+  tab = open_tab("/")
+  tab.click("Add a tray")
+  expect tab.texts(css(".dead-end .name")) == ["B"]
+  expect tab.is_visible("The bell can't be reached from tray B. Any die that lands there is lost.")
+  expect tab.has_text(css(".supply"), "No chute leads here yet.")
+
+  tab.click(role(:tab, "A"))
+  tab.click("6 to tray B")
+  expect tab.texts(css(".dead-end .name")) == ["A", "B"]
+  expect tab.has_text(
+    css(".alert"),
+    "from trays A and B. The dice start in A, so it will never ring.",
+  )
+
+  tab.click(role(:tab, "B"))
+  expect tab.has_text(css(".supply"), "Fed by tray A.") and tab.is_checked("6 stays")
+  tab.click("2 to the pan")
+  tab.click("5 to the pan")
+  expect tab.count(css(".dead-end")) == 0 and tab.count(css(".alert")) == 0
+  expect faces_on(tab, "AB") == [6] and faces_on(tab, "BP") == [2, 5] and faces_on(tab, "AP") == []
+}
+
+test "there are from one to eight trays" {
+  tab = open_tab("/")
+  expect tab.is_disabled("Remove tray A")
+  for _ in 0..7 { tab.click("Add a tray") }
+  expect tab.is_disabled("Add a tray") and tab.count(css(".tray")) == 8
+  tab.click("Remove tray H")
+  expect tab.is_enabled("Remove tray G") and tab.count(css(".tray")) == 7
+}
+
+test "removing the middle of a chain flags what it cuts off, and can be undone" {
+  tab = open_design("AAAAAB-BBBBBC-CCCCPP-50")
+  tab.click(role(:tab, "B"))
+  tab.click("Remove tray B")
+  expect tab.texts(css(".dead-end .name")) == ["A"] and faces_on(tab, "BP") == [5, 6]
+  tab.click("Undo")
+  expect faces_on(tab, "BC") == [6] and tab.is_checked("6 to tray C") and tab.is_disabled("Undo")
+  tab.click("Redo")
+  expect tab.count(css(".tray")) == 2 and tab.is_disabled("Redo")
+}
+
+test "undoing the selected tray selects another" {
+  tab = open_tab("/")
+  tab.click("Add a tray")
+  tab.click("Undo")
+  expect tab.is_checked("6 to the pan") and tab.is_disabled("Remove tray A")
+}
+
+test "the pan has a socket for each die that it needs, and tuning that is one step to undo" {
+  tab = open_tab("/")
+  tab.click("5 to the pan")
+  expect tab.is_disabled("One die more")
+  tab.type("Dice in the pan", "2")
+  expect tab.count(css(".socket")) == 2 and tab.is_visible("2 dice")
+  tab.click("One die fewer")
+  expect tab.is_visible("1 die") and tab.is_disabled("One die fewer")
+  tab.click("Undo")
+  expect tab.is_visible("100 dice") and faces_on(tab, "AP") == [5, 6]
+}
+
+test "the design is still there after a reload" {
+  tab = open_tab("/")
+  tab.click("Examples")
+  tab.click("A trapdoor")
+  tab.reload()
+  expect tab.texts(css(".dead-end .name")) == ["D"] and tab.is_visible("60 dice")
+}
+
+test "a damaged save gives the classic tray" {
+  expect faces_on(open_design("AAAAAQ-7"), "AP") == [6]
+}
+
+test "every example is a design" {
+  expect Example.all.all(example => notation.parse(example.text) is not none)
+}

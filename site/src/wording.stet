@@ -1,0 +1,37 @@
+// Sentences and names that depend on the design.
+import ./design { Design, Place }
+import ./notation { letter }
+
+pub fn name_of(place: Place) -> Text {
+  if place == :pan { "the pan" } else { "tray {letter(place)}" }
+}
+
+// What someone should know before they run this design, if anything.
+pub fn warning(dead_ends: [Size]) -> Text? {
+  if dead_ends.is_empty() { return none }
+  outcome = if dead_ends.has(0) {
+    "The dice start in A, so it will never ring."
+  } else {
+    "Any die that lands there is lost."
+  }
+
+  "The bell can't be reached from {name_trays(dead_ends)}. {outcome}"
+}
+
+// Says where a tray's dice come from.
+pub fn supply(design: Design, tray: Size) -> Text {
+  if tray == 0 { return "All 100 dice start here." }
+  feeders = design.feeders(tray)
+  if feeders.is_empty() { "No chute leads here yet." } else { "Fed by {name_trays(feeders)}." }
+}
+
+// Gives "tray A" or "trays A, B and C".
+fn name_trays(trays: [Size]) -> Text {
+  letters = trays.map(tray => letter(:tray(tray)))
+  last = letters.size - 1
+  if last == 0 {
+    "tray {letters[0]}"
+  } else {
+    "trays {letters[..last].join(", ")} and {letters[last]}"
+  }
+}
