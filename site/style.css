@@ -14,7 +14,7 @@
 }
 
 html, body { background: var(--paper) }
-h2 { font-size: 1.2rem }
+h2 { margin: 0; font: 700 1.25rem / 1.2 var(--font-heading) }
 
 /* The pan's color, and then each tray's. */
 .tint-0 { --tint: #f2c14e }

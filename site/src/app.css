@@ -25,6 +25,6 @@ h1 { font-size: 1.75rem; line-height: 1.1 }
   align-items: start;
 }
 
-.machine { grid-area: machine }
+.machine { grid-area: machine; display: grid; gap: 0.7rem }
 .editor { grid-area: editor }
 .results { grid-area: results; display: grid; gap: 0.9rem; min-width: 0 }

@@ -1,5 +1,6 @@
 import widgets/tooltips
 import ./board { Board }
+import ./controls { Controls }
 import ./editor { Editor }
 import ./wording
 import ./workbench
@@ -14,7 +15,7 @@ view Page() {
     </header>
     <div class="bench">
       <Editor class="editor"/>
-      <div class="machine"><Board/></div>
+      <div class="machine"><Board/><Controls/></div>
       <div class="results">
         if wording.warning(workbench.dead_ends) is some(warning) {
           <p class="alert danger" role="alert">{warning}</p>

@@ -22,7 +22,11 @@ text { text-anchor: middle; fill: #f7f0df }
 .wall { stroke: color-mix(in srgb, var(--tint) 75%, var(--felt)) }
 .bore { stroke: color-mix(in srgb, var(--tint) 22%, var(--felt)) }
 
-.pipe-label, .exit { --die-body: var(--tint) }
+/* A chute's faces are stenciled, so that nobody takes them for dice. */
+.pipe-label { --die-body: #0b1f1b; --die-edge: var(--tint); --die-pips: var(--tint) }
+.arrow { fill: none; stroke: var(--tint); stroke-width: 2; stroke-linecap: round }
+
+.exit { --die-body: var(--tint) }
 .exit.stays { --die-body: #ffffff0d; --die-edge: #fff4; --die-pips: #fff8 }
 
 #dice { pointer-events: none }
@@ -31,3 +35,4 @@ text { text-anchor: middle; fill: #f7f0df }
 .dead-end .shelf { fill: #38191a; stroke: #ff7a6b; stroke-dasharray: 7 4 }
 .flag path { fill: #c9372a; stroke: #ffd9d3; stroke-width: 1 }
 .flag text { font-size: 11px; font-weight: 700; fill: white }
+.traveling { --die-body: var(--tint) }

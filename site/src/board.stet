@@ -1,8 +1,9 @@
 // The drawing of the machine.
 import ./cabinet { Bell, Cabinet }
 import ./chutes { Chute }
-import ./design { Place, dice_count, faces }
+import ./design { Place, faces }
 import ./die { Die, tint }
+import ./experiment
 import ./layout { board_height, board_width, shelf_left, shelf_width }
 import ./notation { letter }
 import ./workbench
@@ -35,6 +36,14 @@ view PipeLabel(chute: Chute) {
     for index, face in chute.faces key face {
       at = chute.label_position(index)
       <Die face={face} x={at.x} y={at.y} size={12.0}/>
+    }
+    if not chute.is_drop() and chute.course.last() is some(mouth) {
+      direction = if mouth.x < board_width / 2.0 { 1 } else { -1 }
+      <path
+        class="arrow"
+        d="M-10 -4L-5 0L-10 4"
+        transform="translate({mouth.x} {mouth.y}) scale({direction} 1)"
+      />
     }
   </g>
 }
@@ -95,6 +104,7 @@ view Pan() {
       x={faces_middle}
       y={middle_of(:pan)}
       size={min(workbench.layout.shelf_height() - 8.0, 62.0)}
+      is_ringing={experiment.scene.run.has_rung()}
     />
   </g>
 }
@@ -110,15 +120,22 @@ view Shelf(place: Place, name: Str) {
   />
   <text class="name" x={name_middle} y={middle_of(place) - 7.0}>{name}</text>
   <text class="count" x={name_middle} y={middle_of(place) + 9.0}>
-    {if place == :tray(0) { dice_count } else { 0 }}
+    {experiment.scene.run.count_in(place)}
   </text>
 }
 
 view Dice() {
   <g id="dice">
-    for seat in 0..dice_count {
-      at = workbench.layout.seat(:tray(0), seat)
-      <Die face={faces[seat % 6]} x={at.x} y={at.y} size={workbench.layout.die_size()}/>
+    for die, pose in experiment.poses key die {
+      <Die
+        class="tint-{tint(pose.bound_for else :pan)}"
+        class.traveling={pose.bound_for is not none}
+        face={pose.face}
+        x={pose.at.x}
+        y={pose.at.y}
+        degrees={pose.degrees}
+        size={workbench.layout.die_size()}
+      />
     }
   </g>
 }

@@ -24,9 +24,9 @@ pub view Cabinet() {
 }
 
 // The bell is drawn 50 high, hanging from the origin, so that it swings about its crown.
-pub view Bell(x: F64, y: F64, size: F64) {
+pub view Bell(x: F64, y: F64, size: F64, is_ringing: Bool) {
   <g transform="translate({x} {y - size / 2.0}) scale({size / 50.0})">
-    <g class="bell">
+    <g class.ringing={is_ringing}>
       <circle class="crown" cy="5" r="3.5"/>
       <circle class="clapper" cy="44" r="5"/>
       <path fill="url(#brass)" d="M0 8C-19 8 -10 30 -22 38V42H22V38C10 30 19 8 0 8Z"/>

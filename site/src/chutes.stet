@@ -28,7 +28,7 @@ pub fn Chute.label_position(self, index: Int) -> Point {
   point_along(@course, length_of(@course[..2]) + label_pitch * F64(index))
 }
 
-fn Chute.is_drop(self) -> Bool { @course.size == 2 }
+pub fn Chute.is_drop(self) -> Bool { @course.size == 2 }
 
 // How many shelves the chute goes down. It's negative for one that goes up.
 fn Chute.fall(self, layout: Layout) -> Int { layout.level(@to) - layout.level(@from) }

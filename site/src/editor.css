@@ -69,7 +69,7 @@ h2 { margin-inline-end: auto }
 }
 
 .quota-field p { grid-column: 1 / -1 }
-.quota-field input { width: 100%; accent-color: var(--gold) }
+.quota-field input { width: 100% }
 
 @media (pointer: coarse) {
   .exits { --face-size: 2.2rem }

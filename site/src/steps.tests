@@ -6,6 +6,7 @@ pub fn open_design(text: Str) -> BrowserTab {
   tab = open_tab("/")
   tab.store(:local, "design", "\"{text}\"")
   tab.reload()
+  tab.set_frame_rate(4)
   tab
 }
 

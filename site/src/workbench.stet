@@ -3,6 +3,7 @@ import storage
 import extra/undo { History }
 import ./chutes { lay_chutes }
 import ./design { Design, Face, Place, Quota, max_trays }
+import ./experiment
 import ./layout { Layout }
 import ./notation
 import ./reach
@@ -72,4 +73,5 @@ fn after_change() {
   @is_tuning = false
   @selected_tray = min(@selected_tray, @design.trays.size - 1)
   @saved.set(notation.write(@design))
+  experiment.reset()
 }

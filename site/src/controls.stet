@@ -1,0 +1,32 @@
+// The buttons that run the machine, and the count of shakes.
+import icons { Icon }
+import ./experiment { Phase }
+import ./run { Run }
+
+table play_label(phase: Phase) -> Str {
+  :ready    => "Run"
+  :playing  => "Pause"
+  :paused   => "Resume"
+  :finished => "Run again"
+}
+
+fn describe(run: Run) -> Text {
+  if run.has_rung() { return "Rang on shake {run.shakes}" }
+  if run.is_over() { "Silent after {run.shakes}" } else { "Shake {run.shakes}" }
+}
+
+pub view Controls() {
+  live is_playing = experiment.phase == :playing
+
+  <div class="controls">
+    <button class="primary" on.click={experiment.play_or_pause()}>
+      <Icon name={if @is_playing { icons.pause } else { icons.play }}/>
+      {play_label(experiment.phase)}
+    </button>
+    <button on.click={experiment.shake_once()}>"One shake"</button>
+    <button on.click={experiment.skip_ahead()}>"Skip to trials"</button>
+    <p role="timer" class.rung={experiment.scene.run.has_rung()}>
+      {describe(experiment.scene.run)}
+    </p>
+  </div>
+}

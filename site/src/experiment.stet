@@ -1,0 +1,97 @@
+// A test of the design: one run that's shown shake by shake, and then the quick trials.
+import random
+import ./design { dice_count }
+import ./run { Roll, roll_dice }
+import ./scene { Motion, Pose, Scene }
+import ./workbench
+
+const slowest_shake_ms = 1000.0
+const fastest_shake_ms = 380.0
+
+pub type Phase = ready | playing | paused | finished
+
+var rng = random.new(Random.bytes(8).load_le64(0))
+var prefers_stillness = Window.matches_media("(prefers-reduced-motion: reduce)")
+var motion: Motion? = none
+pub var phase = Phase.ready
+pub var scene = Scene(workbench.design, first_roll())
+
+pub live poses = List.filled_by(dice_count, die => pose_of(die))
+
+fn first_roll() -> Roll {
+  var fixed = random.new(30)
+  roll_dice(edit fixed)
+}
+
+fn pose_of(die: Int) -> Pose {
+  if @motion is some(motion) and not @prefers_stillness {
+    motion.pose(die, @scene, workbench.layout, workbench.chutes)
+  } else {
+    @scene.at_rest(die, workbench.layout)
+  }
+}
+
+// Puts the dice back in the first tray, and abandons whatever was under way.
+pub fn reset() {
+  @phase = :ready
+  @motion = none
+  @scene = Scene(workbench.design, @scene.roll)
+}
+
+pub fn play_or_pause() {
+  if @scene.run.is_over() { reset() }
+  @phase = if @phase == :playing { :paused } else { :playing }
+}
+
+pub fn shake_once() {
+  if @scene.run.is_over() { reset() }
+  @phase = :paused
+  end_shake()
+  if not @scene.run.is_over() { begin_shake() }
+}
+
+pub fn skip_ahead() {
+  if @scene.run.is_over() { reset() }
+  end_shake()
+  while not @scene.run.is_over() {
+    begin_shake()
+    end_shake()
+  }
+}
+
+task animate {
+  run while @phase == :playing or @motion is not none
+
+  var last_frame = await Window.next_frame()
+  loop {
+    now = await Window.next_frame()
+
+    // A hidden tab gets no frames, so a long gap counts as a short one.
+    advance(min(now - last_frame, 250.0))
+    last_frame = now
+  }
+}
+
+fn advance(milliseconds: F64) {
+  if @phase == :playing and @motion is none { begin_shake() }
+  step = milliseconds / shake_duration()
+  if edit @motion is some(motion) { motion.progress += step }
+  if @motion is some(motion) and motion.progress >= 1.0 { end_shake() }
+}
+
+// A run starts slowly enough to follow, and then picks up speed.
+fn shake_duration() -> F64 {
+  if @phase == :paused { return slowest_shake_ms }
+  max(slowest_shake_ms - 100.0 * F64(@scene.run.shakes), fastest_shake_ms)
+}
+
+fn begin_shake() {
+  roll = roll_dice(edit @rng)
+  @motion = Motion { after: @scene.shaken(roll) }
+}
+
+fn end_shake() {
+  ended = @motion.take() else return
+  @scene = ended.after
+  if @scene.run.is_over() { @phase = :finished }
+}
