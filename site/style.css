@@ -7,10 +7,13 @@
   --felt: #14352e;
   --paper: #f8f3e7;
   --gold: #c48712;
+  --hit: #1f8567;
+  --miss: #c4674a;
+  --rival: #6a5fc7;
 }
 
 @media (prefers-color-scheme: dark) {
-  :root { --paper: #171512; --gold: #f2c14e }
+  :root { --paper: #171512; --gold: #f2c14e; --hit: #4cc79f; --miss: #e08b6f; --rival: #aea5ff }
 }
 
 html, body { background: var(--paper) }
@@ -26,3 +29,18 @@ h2 { margin: 0; font: 700 1.25rem / 1.2 var(--font-heading) }
 .tint-6 { --tint: #6fdde0 }
 .tint-7 { --tint: #cde072 }
 .tint-8 { --tint: #9fadfa }
+
+/* The key under a chart. Each chart styles its own swatches. */
+.legend {
+  display: flex;
+  flex-wrap: wrap;
+  gap: 0 1rem;
+  justify-content: center;
+  margin: 0;
+  padding: 0;
+  color: var(--muted-foreground);
+  font-size: 0.75rem;
+}
+
+.legend li { display: flex; gap: 0.35rem; align-items: center; margin: 0 }
+.legend li::before { content: ""; width: 1.1rem }

@@ -2,6 +2,7 @@ import widgets/tooltips
 import ./board { Board }
 import ./controls { Controls }
 import ./editor { Editor }
+import ./results { Results }
 import ./wording
 import ./workbench
 
@@ -20,6 +21,7 @@ view Page() {
         if wording.warning(workbench.dead_ends) is some(warning) {
           <p class="alert danger" role="alert">{warning}</p>
         }
+        <Results/>
       </div>
     </div>
     <tooltips.Tooltips/>

@@ -4,10 +4,10 @@ import ./experiment { Phase }
 import ./run { Run }
 
 table play_label(phase: Phase) -> Str {
-  :ready    => "Run"
-  :playing  => "Pause"
-  :paused   => "Resume"
-  :finished => "Run again"
+  :ready               => "Run"
+  :playing             => "Pause"
+  :paused              => "Resume"
+  :trials or :finished => "Run again"
 }
 
 fn describe(run: Run) -> Text {
@@ -17,14 +17,15 @@ fn describe(run: Run) -> Text {
 
 pub view Controls() {
   live is_playing = experiment.phase == :playing
+  live is_in_trials = experiment.phase == :trials
 
   <div class="controls">
     <button class="primary" on.click={experiment.play_or_pause()}>
       <Icon name={if @is_playing { icons.pause } else { icons.play }}/>
       {play_label(experiment.phase)}
     </button>
-    <button on.click={experiment.shake_once()}>"One shake"</button>
-    <button on.click={experiment.skip_ahead()}>"Skip to trials"</button>
+    <button disabled={@is_in_trials} on.click={experiment.shake_once()}>"One shake"</button>
+    <button disabled={@is_in_trials} on.click={experiment.skip_ahead()}>"Skip to trials"</button>
     <p role="timer" class.rung={experiment.scene.run.has_rung()}>
       {describe(experiment.scene.run)}
     </p>

@@ -1,21 +1,27 @@
 // A test of the design: one run that's shown shake by shake, and then the quick trials.
 import random
 import ./design { dice_count }
-import ./run { Roll, roll_dice }
+import ./run { Roll, ringing_time, roll_dice }
 import ./scene { Motion, Pose, Scene }
+import ./tally { Tally, trial_count }
 import ./workbench
 
 const slowest_shake_ms = 1000.0
 const fastest_shake_ms = 380.0
 
-pub type Phase = ready | playing | paused | finished
+// The trials are spread over this long, so that the histogram is seen to grow.
+const trials_ms = 2000.0
+
+pub type Phase = ready | playing | paused | trials | finished
 
 var rng = random.new(Random.bytes(8).load_le64(0))
 var prefers_stillness = Window.matches_media("(prefers-reduced-motion: reduce)")
 var motion: Motion? = none
 pub var phase = Phase.ready
 pub var scene = Scene(workbench.design, first_roll())
+pub var tally = Tally {}
 
+pub live has_passed = workbench.challenge.is_passed_by(@scene.run.design, @tally)
 pub live poses = List.filled_by(dice_count, die => pose_of(die))
 
 fn first_roll() -> Roll {
@@ -35,6 +41,7 @@ fn pose_of(die: Int) -> Pose {
 pub fn reset() {
   @phase = :ready
   @motion = none
+  @tally = Tally {}
   @scene = Scene(workbench.design, @scene.roll)
 }
 
@@ -60,19 +67,33 @@ pub fn skip_ahead() {
 }
 
 task animate {
-  run while @phase == :playing or @motion is not none
+  run while @phase is :playing | :trials or @motion is not none
 
   var last_frame = await Window.next_frame()
   loop {
     now = await Window.next_frame()
 
     // A hidden tab gets no frames, so a long gap counts as a short one.
-    advance(min(now - last_frame, 250.0))
+    milliseconds = min(now - last_frame, 250.0)
+    if @phase == :trials { advance_trials(milliseconds) } else { advance_run(milliseconds) }
     last_frame = now
   }
 }
 
-fn advance(milliseconds: F64) {
+fn advance_trials(milliseconds: F64) {
+  due = (F64(trial_count) * milliseconds / trials_ms).to_int_clamped(
+    1,
+    trial_count - @tally.times.size,
+  )
+  for _ in 0..due {
+    time = ringing_time(@scene.run.design, edit @rng)
+    @tally.times.push(time)
+  }
+
+  if @tally.is_complete() { @phase = :finished }
+}
+
+fn advance_run(milliseconds: F64) {
   if @phase == :playing and @motion is none { begin_shake() }
   step = milliseconds / shake_duration()
   if edit @motion is some(motion) { motion.progress += step }
@@ -93,5 +114,5 @@ fn begin_shake() {
 fn end_shake() {
   ended = @motion.take() else return
   @scene = ended.after
-  if @scene.run.is_over() { @phase = :finished }
+  if @scene.run.is_over() { @phase = :trials }
 }

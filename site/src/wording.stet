@@ -1,6 +1,8 @@
-// Sentences and names that depend on the design.
+// Sentences and names that depend on the design or its trials.
 import ./design { Design, Place }
 import ./notation { letter }
+import ./run { max_shakes }
+import ./tally { Tally, trial_count }
 
 pub fn name_of(place: Place) -> Text {
   if place == :pan { "the pan" } else { "tray {letter(place)}" }
@@ -23,6 +25,17 @@ pub fn supply(design: Design, tray: Size) -> Text {
   if tray == 0 { return "All 100 dice start here." }
   feeders = design.feeders(tray)
   if feeders.is_empty() { "No chute leads here yet." } else { "Fed by {name_trays(feeders)}." }
+}
+
+pub fn percent(share: F64) -> Text { "{(share * 100.0).to_fixed(1)}%" }
+
+pub fn share_of_trials(trials: Int) -> Text { percent(F64(trials) / F64(trial_count)) }
+
+pub fn spread(tally: Tally) -> Text {
+  match (tally.percentile(5), tally.percentile(50), tally.percentile(95)) {
+    (some(low), some(median), some(high)) => "Median {median}. The middle 90%: {low} to {high}."
+    else => "{tally.silent_count()} trials were still silent after {max_shakes} shakes."
+  }
 }
 
 // Gives "tray A" or "trays A, B and C".

@@ -1,17 +1,20 @@
 // The design that's being worked on, and every way to change it.
 import storage
 import extra/undo { History }
+import ./challenge { Challenge }
 import ./chutes { lay_chutes }
 import ./design { Design, Face, Place, Quota, max_trays }
 import ./experiment
 import ./layout { Layout }
 import ./notation
+import ./odds { Odds }
 import ./reach
 
 // This is only read as the page opens, so each tab can work on a design of its own.
 live saved = storage.slot<Text>("design", "")
 
 pub var design = notation.parse(@saved.value) else Design()
+pub var challenge = Challenge.about_thirty
 pub var selected_tray: Size = 0
 var history = History<Design>.new()
 
@@ -21,6 +24,7 @@ var is_tuning = false
 
 pub live layout = Layout(@design.trays.size)
 pub live chutes = lay_chutes(@design, @layout)
+pub live odds = Odds(@design)
 pub live dead_ends = reach.dead_ends(@design)
 pub live can_add_tray = @design.trays.size < max_trays
 pub live can_remove_tray = @design.trays.size > 1

@@ -1,0 +1,49 @@
+// What the charts have in common: shakes along the bottom, and the target window behind them.
+import ./run { max_shakes }
+import ./tally { Target }
+
+const chart_width = 420.0
+pub const plot_left = 30.0
+pub const plot_top = 18.0
+pub const plot_bottom = 168.0
+pub const shake_width = 5.7
+
+pub fn x_of(shake: Int) -> F64 { (plot_left + shake_width * F64(shake)).round_to(1) }
+
+// `most` is the value at the top of the chart.
+pub fn y_of(value: F64, most: Int) -> F64 {
+  (plot_bottom - (plot_bottom - plot_top) * value / F64(most)).round_to(1)
+}
+
+// The points of a line that has a value for each shake, starting at shake 0.
+pub fn points_of(values: [F64], most: Int) -> List<Text> {
+  List.filled_by(values.size, shake => "{x_of(shake)},{y_of(values[shake], most)}")
+}
+
+pub view Chart(target: Target, most: Int, children: view(), ...svg) {
+  live window_left = x_of(target.first) - shake_width / 2.0
+  live window_width = shake_width * F64(target.last - target.first + 1)
+
+  <svg viewBox="0 0 {chart_width} {plot_bottom + 19.0}" role="img" ...>
+    <rect
+      class="window"
+      x={@window_left}
+      y={plot_top}
+      width={@window_width}
+      height={plot_bottom - plot_top}
+    />
+    <text class="window-label" x={@window_left + @window_width / 2.0} y={plot_top - 5.0}>
+      "{target.first} to {target.last}"
+    </text>
+    for quarter in 0..=4 {
+      value = most * quarter / 4
+      <path class="rule" d="M{plot_left} {y_of(F64(value), most)}H{chart_width}"/>
+      <text class="amount" x={plot_left - 5.0} y={y_of(F64(value), most) + 4.0}>{value}</text>
+    }
+    <text x={plot_left} y={plot_bottom + 15.0}>"shake"</text>
+    for shake in 10..=max_shakes by 10 {
+      <text x={x_of(shake)} y={plot_bottom + 15.0}>{shake}</text>
+    }
+    children()
+  </svg>
+}

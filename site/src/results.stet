@@ -1,0 +1,71 @@
+// What the trials showed, and whether the design passed.
+import ./design { Design }
+import ./experiment
+import ./histogram { Histogram }
+import ./odds { Odds }
+import ./tally { Timing, trial_count }
+import ./wording
+import ./workbench
+
+table timing_label(timing: Timing) -> Str {
+  :early   => "Early"
+  :on_time => "On time"
+  :late    => "Late"
+}
+
+pub view Results() {
+  live target = workbench.challenge.target
+
+  <section aria-label="Results">
+    <header>
+      <h2>"When the bell rang"</h2>
+      <dl>
+        for timing in Timing.all {
+          <div>
+            <dt>{timing_label(timing)}</dt><dd>{experiment.tally.count(@target, timing)}</dd>
+          </div>
+        }
+      </dl>
+    </header>
+    <Histogram
+      tally={experiment.tally}
+      target={@target}
+      odds={workbench.odds}
+      rival={Odds(Design())}
+      rival_name="One tray of sixes"
+    />
+    <div class="verdict" role="status" class.passed={experiment.has_passed}>
+      match experiment.phase {
+        :finished => <Verdict/>
+        :trials => <p class="muted">"Running {trial_count} quick trials…"</p>
+        :playing | :paused => <p class="muted">
+          "One run proves little. {trial_count} quick trials follow this one."
+        </p>
+        :ready => <p class="muted">
+          "Press Run to watch the dice go through once. Then {trial_count} quick trials decide whether the design passes."
+        </p>
+      }
+    </div>
+  </section>
+}
+
+view Verdict() {
+  live target = workbench.challenge.target
+
+  <strong class="score">
+    {wording.share_of_trials(experiment.tally.count(@target, :on_time))}
+  </strong>
+  <p>
+    <strong class="outcome">
+      if experiment.has_passed {
+        "Passed."
+      } else {
+        "Not yet: it needs {@target.percent}% on time."
+      }
+    </strong>
+    <span class="spread">{wording.spread(experiment.tally)}</span>
+    <span class="long-run">
+      "In the long run, {wording.percent(workbench.odds.on_time(@target))} are on time."
+    </span>
+  </p>
+}
