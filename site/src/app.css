@@ -23,8 +23,11 @@ h1 { font-size: 1.75rem; line-height: 1.1 }
     / 18rem minmax(0, var(--board-width)) minmax(24rem, 1fr);
   gap: 1rem 1.75rem;
   align-items: start;
+  margin: 0;
+  padding: 0;
 }
 
 .machine { grid-area: machine; display: grid; gap: 0.7rem }
+.brief { grid-area: brief }
 .editor { grid-area: editor }
 .results { grid-area: results; display: grid; gap: 0.9rem; min-width: 0 }

@@ -1,5 +1,7 @@
+import widgets/tabs
 import widgets/tooltips
 import ./board { Board }
+import ./brief { Brief, ChallengeTabs }
 import ./controls { Controls }
 import ./editor { Editor }
 import ./results { Results }
@@ -13,8 +15,10 @@ view Page() {
         <h1>"An Hourglass of Dice"</h1>
         <p>"Make a hundred dice ring a bell after about thirty shakes."</p>
       </hgroup>
+      <ChallengeTabs/>
     </header>
-    <div class="bench">
+    <tabs.Panel id="challenges" class="bench">
+      <Brief class="brief"/>
       <Editor class="editor"/>
       <div class="machine"><Board/><Controls/></div>
       <div class="results">
@@ -23,7 +27,7 @@ view Page() {
         }
         <Results/>
       </div>
-    </div>
+    </tabs.Panel>
     <tooltips.Tooltips/>
   </main>
 }

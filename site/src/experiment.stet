@@ -1,6 +1,7 @@
 // A test of the design: one run that's shown shake by shake, and then the quick trials.
 import random
 import ./design { dice_count }
+import ./progress
 import ./run { Roll, ringing_time, roll_dice }
 import ./scene { Motion, Pose, Scene }
 import ./tally { Tally, trial_count }
@@ -90,7 +91,12 @@ fn advance_trials(milliseconds: F64) {
     @tally.times.push(time)
   }
 
-  if @tally.is_complete() { @phase = :finished }
+  if @tally.is_complete() { finish() }
+}
+
+fn finish() {
+  @phase = :finished
+  if @has_passed { progress.mark_passed(workbench.challenge) }
 }
 
 fn advance_run(milliseconds: F64) {

@@ -24,4 +24,5 @@ dd { margin: 0; font-weight: 600; font-variant-numeric: tabular-nums }
 }
 
 .score { color: var(--tone); font: 700 2rem var(--font-heading); font-variant-numeric: lining-nums }
+.outcome { margin-inline-end: 0.5rem }
 .verdict span { display: block; color: var(--muted-foreground); font-size: 0.78rem }

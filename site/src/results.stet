@@ -3,6 +3,7 @@ import ./design { Design }
 import ./experiment
 import ./histogram { Histogram }
 import ./odds { Odds }
+import ./progress
 import ./tally { Timing, trial_count }
 import ./wording
 import ./workbench
@@ -50,6 +51,7 @@ pub view Results() {
 }
 
 view Verdict() {
+  live condition = workbench.challenge.condition
   live target = workbench.challenge.target
 
   <strong class="score">
@@ -58,11 +60,17 @@ view Verdict() {
   <p>
     <strong class="outcome">
       if experiment.has_passed {
-        "Passed."
+        if progress.is_complete { "Passed. You've rung all six bells!" } else { "Passed." }
+      } else if not @condition.is_met_by(workbench.design)
+          and wording.rule(@condition) is some(rule) {
+        "This doesn't count. {rule}"
       } else {
         "Not yet: it needs {@target.percent}% on time."
       }
     </strong>
+    if experiment.has_passed and workbench.challenge.next() is some(next) {
+      <button class="link" on.click={workbench.choose(next)}>"Next challenge"</button>
+    }
     <span class="spread">{wording.spread(experiment.tally)}</span>
     <span class="long-run">
       "In the long run, {wording.percent(workbench.odds.on_time(@target))} are on time."

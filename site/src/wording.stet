@@ -1,4 +1,5 @@
 // Sentences and names that depend on the design or its trials.
+import ./challenge { Condition }
 import ./design { Design, Place }
 import ./notation { letter }
 import ./run { max_shakes }
@@ -25,6 +26,15 @@ pub fn supply(design: Design, tray: Size) -> Text {
   if tray == 0 { return "All 100 dice start here." }
   feeders = design.feeders(tray)
   if feeders.is_empty() { "No chute leads here yet." } else { "Fed by {name_trays(feeders)}." }
+}
+
+pub fn rule(condition: Condition) -> Text? {
+  match condition {
+    :anything => none
+    :few_trays(most) => "Use at most {most} trays."
+    :quota(quota) => "Set the pan to {quota.with_noun("die", "dice")}."
+    :no_resting => "Let no face stay in its tray."
+  }
 }
 
 pub fn percent(share: F64) -> Text { "{(share * 100.0).to_fixed(1)}%" }

@@ -10,11 +10,12 @@ import ./notation
 import ./odds { Odds }
 import ./reach
 
-// This is only read as the page opens, so each tab can work on a design of its own.
-live saved = storage.slot<Text>("design", "")
+// These are only read as the page opens, so each tab can work on a design of its own.
+live saved_design = storage.slot<Text>("design", "")
+live saved_challenge = storage.slot("challenge", Challenge.about_thirty)
 
-pub var design = notation.parse(@saved.value) else Design()
-pub var challenge = Challenge.about_thirty
+pub var design = notation.parse(@saved_design.value) else Design()
+pub var challenge = @saved_challenge.value
 pub var selected_tray: Size = 0
 var history = History<Design>.new()
 
@@ -30,6 +31,13 @@ pub live can_add_tray = @design.trays.size < max_trays
 pub live can_remove_tray = @design.trays.size > 1
 pub live can_undo = @history.can_undo()
 pub live can_redo = @history.can_redo()
+
+pub fn choose(chosen: Challenge) {
+  if chosen == @challenge { return }
+  @challenge = chosen
+  @saved_challenge.set(chosen)
+  experiment.reset()
+}
 
 pub fn select(tray: Size) { @selected_tray = tray }
 
@@ -76,6 +84,6 @@ fn change(make_change: fn(edit Design)) {
 fn after_change() {
   @is_tuning = false
   @selected_tray = min(@selected_tray, @design.trays.size - 1)
-  @saved.set(notation.write(@design))
+  @saved_design.set(notation.write(@design))
   experiment.reset()
 }

@@ -1,0 +1,17 @@
+.challenges { max-width: 100% }
+.medal { display: inline-flex; color: var(--gold) }
+.medal :global(svg) { fill: currentColor }
+
+section {
+  display: grid;
+  gap: 0.3rem;
+  padding: 0.7rem 0.9rem;
+  border-radius: var(--radius);
+  background: color-mix(in srgb, var(--gold) 15%, var(--paper));
+}
+
+.goal { font: 1.15rem / 1.25 var(--font-heading); font-variant-numeric: lining-nums }
+.condition { display: flex; gap: 0.35rem; align-items: center; font-weight: 600 }
+
+details, summary { min-height: 0; margin: 0; padding: 0; border: 0; font-size: 0.82rem }
+details p { margin: 0.25rem 0 0 }

@@ -1,0 +1,51 @@
+// The choice of challenge, and what the chosen one asks for.
+import icons { Icon }
+import widgets/tabs
+import ./challenge { Challenge, hint }
+import ./progress
+import ./wording
+import ./workbench
+
+pub view ChallengeTabs() {
+  <tabs.Tabs
+    id="challenges"
+    class="challenges"
+    aria-label="Challenges"
+    items={Challenge.all}
+    selected={workbench.challenge}
+    on.select={workbench.choose(value)}
+  >
+    view label(challenge) {
+      if progress.has_passed(challenge) {
+        <span class="medal" role="img" aria-label="Passed:"><Icon name={icons.bell_ring}/></span>
+      }
+      {challenge.title}
+    }
+  </tabs.Tabs>
+}
+
+pub view Brief(...section) {
+  live target = workbench.challenge.target
+  live condition = workbench.challenge.condition
+  live is_met = @condition.is_met_by(workbench.design)
+
+  <section aria-label="The challenge" ...>
+    <p class="goal">
+      "Ring the bell on shake " <strong>"{@target.first} to {@target.last}"</strong> " in at least "
+      <strong>"{@target.percent}%"</strong> " of trials."
+    </p>
+    if wording.rule(@condition) is some(rule) {
+      <p class="condition" class.success={@is_met} class.danger={not @is_met}>
+        <Icon name={if @is_met { icons.circle_check } else { icons.circle_x }}/>
+        <span class="sr-only">
+          if @is_met { "Met: " } else { "Not met: " }
+        </span>
+        {rule}
+      </p>
+    }
+    <details key={workbench.challenge}>
+      <summary>"Hint"</summary>
+      <p class="muted">{hint(workbench.challenge)}</p>
+    </details>
+  </section>
+}

@@ -1,0 +1,40 @@
+import test_tabs { css, wait }
+import ./steps { open_design, run_trials, text_of }
+
+with test_tabs
+
+test "a pass earns a bell that lasts, and leads to the next challenge" {
+  tab = open_design("AAAAAB-BBBBBP-97")
+  run_trials(tab)
+  tab.click("Next challenge")
+  expect tab.count(css(".score")) == 0
+  tab.reload()
+  expect text_of(tab, "[role=tab]:has(.medal)") == "About thirty"
+  expect text_of(tab, ".goal") == "Ring the bell on shake 27 to 33 in at least 80% of trials."
+  expect text_of(tab, "#histogram .window-label") == "27 to 33"
+
+  run_trials(tab)
+  expect text_of(tab, ".long-run") == "In the long run, 68.1% are on time."
+  expect tab.count(css(".medal")) == 1 and not tab.is_visible("Next challenge")
+}
+
+test "a design that keeps time but breaks the condition doesn't pass" {
+  tab = open_design("AAAAAB-BBBBBC-CCCCCD-DDDDDP-75")
+  tab.click("Three trays")
+  expect text_of(tab, ".condition") == "Not met: Use at most 3 trays."
+  run_trials(tab)
+  expect text_of(tab, ".outcome") == "This doesn't count. Use at most 3 trays."
+  expect tab.count(css(".medal")) == 0
+  tab.click("Remove tray A")
+  expect text_of(tab, ".condition") == "Met: Use at most 3 trays."
+}
+
+test "trials that began under one challenge can't pass another" {
+  tab = open_design("AAAAAB-BBBBBP-97")
+  tab.click("Clockwork")
+  tab.click("Skip to trials")
+  wait(1s)
+  tab.click("About thirty")
+  wait(5s)
+  expect tab.count(css(".medal")) == 0 and tab.count(css(".bar")) == 0
+}
