@@ -4,6 +4,7 @@ import ./board { Board }
 import ./brief { Brief, ChallengeTabs }
 import ./controls { Controls }
 import ./editor { Editor }
+import ./filling { Filling }
 import ./results { Results }
 import ./wording
 import ./workbench
@@ -26,6 +27,7 @@ view Page() {
           <p class="alert danger" role="alert">{warning}</p>
         }
         <Results/>
+        <Filling/>
       </div>
     </tabs.Panel>
     <tooltips.Tooltips/>

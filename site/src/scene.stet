@@ -11,7 +11,8 @@ const rattle_share = 0.28
 // The last die sets off this far into the traveling time, so that the dice go in single file.
 const stagger = 0.35
 
-pub data Scene { run: Run, roll: Roll, seats: List<Int> }
+// `pan_counts` has the number of dice in the pan after each shake so far, starting at shake 0.
+pub data Scene { run: Run, roll: Roll, seats: List<Int>, pan_counts: List<Int> = [0] }
 
 // How to draw one die. `bound_for` is where it's going, if it's leaving its tray.
 pub data Pose { face: Face, at: Point, degrees: F64 = 0.0, bound_for: Place? = none }
@@ -23,6 +24,7 @@ pub fn Scene.new(design: Design, roll: Roll) -> Scene {
 pub fn Scene.shaken(self, roll: Roll) -> Scene {
   var after = self
   after.run.shake(roll)
+  after.pan_counts.push(after.run.count_in(:pan))
   for die, place in @run.dice {
     if place != :pan { after.roll[die] = roll[die] }
   }

@@ -2,6 +2,7 @@
 import ./challenge { Condition }
 import ./design { Design, Place }
 import ./notation { letter }
+import ./odds { Odds }
 import ./run { max_shakes }
 import ./tally { Tally, trial_count }
 
@@ -46,6 +47,20 @@ pub fn spread(tally: Tally) -> Text {
     (some(low), some(median), some(high)) => "Median {median}. The middle 90%: {low} to {high}."
     else => "{tally.silent_count()} trials were still silent after {max_shakes} shakes."
   }
+}
+
+// Says when the pan fills, and why that time is steady or not.
+pub fn crossing(odds: Odds) -> Text {
+  shake = odds.typical_time()
+    else return "The pan usually isn't full after {max_shakes} shakes. Ask for fewer dice, or send more faces onward."
+  flow = odds.average_in_pan(shake) - odds.average_in_pan(shake - 1)
+  moral = if flow < 1.0 {
+    "That's a trickle, so the luck of a few dice decides the time."
+  } else {
+    "In a stream like that, one die's luck hardly matters."
+  }
+
+  "It tends to ring around shake {shake}, when {flow.to_fixed(1)} dice arrive per shake. {moral}"
 }
 
 // Gives "tray A" or "trays A, B and C".
