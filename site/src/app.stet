@@ -5,12 +5,13 @@ import ./brief { Brief, ChallengeTabs }
 import ./controls { Controls }
 import ./editor { Editor }
 import ./filling { Filling }
+import ./keys
 import ./results { Results }
 import ./wording
 import ./workbench
 
 view Page() {
-  <main>
+  <main on.keydown={keys.press(event)}>
     <header class="masthead">
       <hgroup>
         <h1>"An Hourglass of Dice"</h1>

@@ -26,13 +26,16 @@ text { text-anchor: middle; fill: #f7f0df }
 .pipe-label { --die-body: #0b1f1b; --die-edge: var(--tint); --die-pips: var(--tint) }
 .arrow { fill: none; stroke: var(--tint); stroke-width: 2; stroke-linecap: round }
 
-.exit { --die-body: var(--tint) }
+.tray { cursor: pointer }
+.exit { --die-body: var(--tint); cursor: grab }
+.exit:hover { filter: brightness(1.25) }
 .exit.stays { --die-body: #ffffff0d; --die-edge: #fff4; --die-pips: #fff8 }
 
 #dice { pointer-events: none }
 
 .selected .shelf { stroke: var(--tint); stroke-width: 3 }
 .dead-end .shelf { fill: #38191a; stroke: #ff7a6b; stroke-dasharray: 7 4 }
+#board .shelf.targeted { stroke: white; stroke-width: 4 }
 .flag path { fill: #c9372a; stroke: #ffd9d3; stroke-width: 1 }
 .flag text { font-size: 11px; font-weight: 700; fill: white }
 .traveling { --die-body: var(--tint) }

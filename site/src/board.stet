@@ -1,10 +1,11 @@
 // The drawing of the machine.
 import ./cabinet { Bell, Cabinet }
 import ./chutes { Chute }
-import ./design { Place, faces }
+import ./design { Face, Place, faces }
 import ./die { Die, tint }
+import ./dragging { HeldFace }
 import ./experiment
-import ./layout { board_height, board_width, shelf_left, shelf_width }
+import ./layout { Point, board_height, board_width, shelf_left, shelf_width }
 import ./notation { letter }
 import ./workbench
 
@@ -12,13 +13,22 @@ const name_middle = shelf_left + 22.0
 const faces_middle = shelf_left + shelf_width - 40.0
 
 pub view Board() {
-  <svg id="board" viewBox="0 0 {board_width} {board_height}" role="group" aria-label="The machine">
+  <svg
+    id="board"
+    viewBox="0 0 {board_width} {board_height}"
+    role="group"
+    aria-label="The machine"
+    on.pointermove={dragging.follow(event)}
+    on.pointerup={dragging.drop(event)}
+    on.pointercancel={dragging.cancel()}
+  >
     <Cabinet/>
     for chute in workbench.chutes key (chute.from, chute.to) { <Pipe chute={chute}/> }
     for chute in workbench.chutes key (chute.from, chute.to) { <PipeLabel chute={chute}/> }
     for tray in 0..workbench.design.trays.size { <Tray tray={tray}/> }
     <Pan/>
     <Dice/>
+    <HeldFace/>
   </svg>
 }
 
@@ -35,7 +45,7 @@ view PipeLabel(chute: Chute) {
   <g class="pipe-label tint-{tint(chute.to)}" data-chute="{letter(chute.from)}{letter(chute.to)}">
     for index, face in chute.faces key face {
       at = chute.label_position(index)
-      <Die face={face} x={at.x} y={at.y} size={12.0}/>
+      <Die face={face} x={at.x} y={at.y} size={14.0}/>
     }
     if not chute.is_drop() and chute.course.last() is some(mouth) {
       direction = if mouth.x < board_width / 2.0 { 1 } else { -1 }
@@ -60,17 +70,28 @@ view Tray(tray: Size) {
   >
     <Shelf place={@place} name={letter(@place)}/>
     if @is_dead_end { <Flag y={workbench.layout.top(@place)}/> }
-    for face in faces {
-      to = workbench.design.destination(@place, face)
-      <g class="exit tint-{tint(to)}" class.stays={to == @place}>
-        <Die
-          face={face}
-          x={faces_middle + 22.0 * F64((face - 1) % 3 - 1)}
-          y={middle_of(@place) + (if face <= 3 { -11.0 } else { 11.0 })}
-          size={19.0}
-        />
-      </g>
-    }
+    for face in faces { <Exit tray={tray} face={face}/> }
+  </g>
+}
+
+// One of a tray's six faces, in the color of the place that it goes to.
+view Exit(tray: Size, face: Face) {
+  live to = workbench.design.destination(:tray(tray), face)
+  live at = Point {
+    x: faces_middle + 22.0 * F64((face - 1) % 3 - 1),
+    y: middle_of(:tray(tray)) + (if face <= 3 { -11.0 } else { 11.0 }),
+  }
+
+  // The empty handlers keep the moves coming from outside the board, and stop a finger that's on a
+  // face from scrolling the page. It can still scroll by the rest of the board.
+  <g
+    class="exit tint-{tint(@to)}"
+    class.stays={@to == :tray(tray)}
+    on.pointerdown={dragging.pick_up(event, tray, face, @at)}
+    on.pointermove={}
+    on.touchstart.prevent={}
+  >
+    <Die face={face} x={@at.x} y={@at.y} size={19.0}/>
   </g>
 }
 
@@ -112,6 +133,7 @@ view Pan() {
 view Shelf(place: Place, name: Str) {
   <rect
     class="shelf"
+    class.targeted={dragging.target == place}
     x={shelf_left}
     y={workbench.layout.top(place)}
     width={shelf_width}

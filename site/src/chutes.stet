@@ -4,7 +4,7 @@ import ./design { Design, Face, Place, faces }
 import ./layout { Layout, Point, board_width, shelf_left, shelf_width }
 
 // The room that each face takes on a chute's label.
-const label_pitch = 13.0
+const label_pitch = 15.5
 
 pub data Chute { from: Place, to: Place, faces: List<Face>, course: List<Point> = [] }
 
@@ -15,7 +15,7 @@ pub fn lay_chutes(design: Design, layout: Layout) -> List<Chute> {
 
 // A drop is wide enough for its faces to sit side by side.
 pub fn Chute.width(self) -> F64 {
-  if @is_drop() { label_pitch * F64(@faces.size) + 14.0 } else { 15.0 }
+  if @is_drop() { label_pitch * F64(@faces.size) + 14.0 } else { 16.0 }
 }
 
 // Where to mark the chute with one of its faces.
@@ -96,5 +96,5 @@ fn lane_offset(chute: Chute, plan: [Chute], layout: Layout) -> F64 {
   lanes = Set.of(same_side.map(other => layout.level(other.to)))
   own = layout.level(chute.to)
   inner_lanes = lanes.count(level => if is_rising { level > own } else { level < own })
-  17.0 + F64(inner_lanes) * min(18.0, 45.0 / F64(max(lanes.size - 1, 1)))
+  17.0 + F64(inner_lanes) * min(20.0, 45.0 / F64(max(lanes.size - 1, 1)))
 }

@@ -17,14 +17,16 @@ pub type Phase = ready | playing | paused | trials | finished
 
 var rng = random.new(Random.bytes(8).load_le64(0))
 var prefers_stillness = Window.matches_media("(prefers-reduced-motion: reduce)")
+var shaken_scene: Scene? = none
 var motion: Motion? = none
 pub var phase = Phase.ready
-pub var scene = Scene(workbench.design, first_roll())
 pub var tally = Tally {}
 
+pub live scene = @shaken_scene else Scene(workbench.design, first_roll())
 pub live has_passed = workbench.challenge.is_passed_by(@scene.run.design, @tally)
 pub live poses = List.filled_by(dice_count, die => pose_of(die))
 
+// The faces that the dice show before the first shake, which decide nothing.
 fn first_roll() -> Roll {
   var fixed = random.new(30)
   roll_dice(edit fixed)
@@ -43,7 +45,7 @@ pub fn reset() {
   @phase = :ready
   @motion = none
   @tally = Tally {}
-  @scene = Scene(workbench.design, @scene.roll)
+  @shaken_scene = none
 }
 
 pub fn play_or_pause() {
@@ -52,6 +54,7 @@ pub fn play_or_pause() {
 }
 
 pub fn shake_once() {
+  if @phase == :trials { return }
   if @scene.run.is_over() { reset() }
   @phase = :paused
   end_shake()
@@ -59,6 +62,7 @@ pub fn shake_once() {
 }
 
 pub fn skip_ahead() {
+  if @phase == :trials { return }
   if @scene.run.is_over() { reset() }
   end_shake()
   while not @scene.run.is_over() {
@@ -119,6 +123,6 @@ fn begin_shake() {
 
 fn end_shake() {
   ended = @motion.take() else return
-  @scene = ended.after
+  @shaken_scene = ended.after
   if @scene.run.is_over() { @phase = :trials }
 }

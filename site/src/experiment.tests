@@ -61,3 +61,13 @@ test "a machine that can't ring is given up" {
   tab.click("Run again")
   expect timer(tab) == "Shake 0"
 }
+
+test "the keys shake and run, and one shake too many doesn't spoil the trials" {
+  tab = open_design("BBBBBB-PPPPPP-100")
+  for _ in 0..5 { tab.press("s") }
+  expect becomes_true(5s, () => tab.count(css(".score")) == 1) and timer(tab) == "Rang on shake 2"
+  tab.press("r")
+  expect tab.is_visible("Pause") and timer(tab) == "Shake 0"
+  tab.press("t")
+  expect timer(tab) == "Rang on shake 2"
+}

@@ -53,6 +53,10 @@ pub fn Layout.top(self, place: Place) -> F64 {
 
 pub fn Layout.bottom(self, place: Place) -> F64 { @top(place) + @shelf_height() }
 
+pub fn Layout.is_on_shelf(self, point: Point, place: Place) -> Bool {
+  shelf_left <= point.x <= shelf_left + shelf_width and @top(place) <= point.y <= @bottom(place)
+}
+
 // The center of the die that has this seat on a shelf. Seats are numbered from 0 to 99.
 pub fn Layout.seat(self, place: Place, seat: Int) -> Point {
   Point { x: bed_middle, y: @bottom(place) - 5.0 } + @heap[seat]

@@ -4,6 +4,7 @@ import extra/undo { History }
 import ./challenge { Challenge }
 import ./chutes { lay_chutes }
 import ./design { Design, Face, Place, Quota, max_trays }
+import ./dragging
 import ./experiment
 import ./layout { Layout }
 import ./notation
@@ -85,5 +86,6 @@ fn after_change() {
   @is_tuning = false
   @selected_tray = min(@selected_tray, @design.trays.size - 1)
   @saved_design.set(notation.write(@design))
+  dragging.cancel()
   experiment.reset()
 }

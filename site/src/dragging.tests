@@ -1,0 +1,55 @@
+import test_tabs { BrowserTab, css, open_blank_tab }
+import ./steps { faces_on, open_design }
+
+with test_tabs
+
+const five_of_a = ".tray.tint-1 .exit:has([data-face='5'])"
+
+fn hold_over_pan(tab: BrowserTab) {
+  tab.point_at(css(five_of_a), 5.0, 5.0)
+  tab.pointer_down()
+  tab.point_at(css(".pan"), 100.0, 20.0)
+  expect tab.count(css(".held")) == 1 and tab.count(css(".pan .targeted")) == 1
+}
+
+test "a face goes where it's dropped, and stays if that's its own tray" {
+  tab = open_design("AAAAAP-BBBBBP-50")
+  tab.drag(css(five_of_a), css(".tray.tint-2"))
+  expect faces_on(tab, "AB") == [5] and tab.is_checked("5 to tray B")
+  tab.drag(css(five_of_a), css(".tray.tint-1"))
+  expect faces_on(tab, "AB") == [] and tab.is_checked("5 stays")
+}
+
+test "a click on a face doesn't close its chute" {
+  tab = open_design("AAAAPP-50")
+  tab.click(css(five_of_a))
+  expect faces_on(tab, "AP") == [5, 6] and tab.count(css(".held")) == 0
+}
+
+test "a drag changes nothing if it ends off the board, or by Escape" {
+  tab = open_design("AAAAAP-50")
+  hold_over_pan(tab)
+  if each(true, false) { tab.press("escape") } else { tab.point_at(css("h1"), 5.0, 5.0) }
+  tab.pointer_up()
+  expect tab.is_disabled("Undo") and tab.count(css(".held")) == 0
+}
+
+test "an undo in the middle of a drag lets go of the face" {
+  tab = open_design("AAAAAP-50")
+  tab.click("Add a tray")
+  hold_over_pan(tab)
+  tab.press("ctrl+z")
+  tab.pointer_up()
+  expect tab.count(css(".tray")) == 1 and faces_on(tab, "AP") == [6]
+}
+
+test "a finger can drag a face too, unless the touch is canceled" {
+  tab = open_blank_tab()
+  tab.add_touch_screen()
+  tab.visit("/")
+  is_canceled = each(false, true)
+  tab.finger_down(css(five_of_a), 5.0, 5.0)
+  tab.finger_move(css(".pan"), 100.0, 20.0)
+  if is_canceled { tab.cancel_touch() } else { tab.finger_up() }
+  expect faces_on(tab, "AP").has(5) != is_canceled and tab.count(css(".held")) == 0
+}

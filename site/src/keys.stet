@@ -1,0 +1,33 @@
+// The keyboard's shortcuts.
+import widgets/shortcuts { Command }
+import ./dragging
+import ./experiment
+import ./workbench
+
+type Action = play | shake | skip | undo | redo | let_go
+
+var listener = shortcuts.Listener()
+
+live commands = [
+  Command { id: Action.play, label: "Run or pause", keys: "r" },
+  Command { id: Action.shake, label: "Shake once", keys: "s" },
+  Command { id: Action.skip, label: "Skip to the trials", keys: "t" },
+  Command { id: Action.undo, label: "Undo an edit", keys: "mod+z" },
+  Command { id: Action.redo, label: "Redo an edit", keys: "mod+shift+z" },
+  Command { id: Action.let_go, label: "Cancel a drag", keys: "escape" },
+]
+
+pub fn press(event: KeyEvent) {
+  match @listener.press(event, @commands) else return {
+    :play => experiment.play_or_pause()
+    :shake => experiment.shake_once()
+    :skip => experiment.skip_ahead()
+    :undo => workbench.undo()
+    :redo => workbench.redo()
+    :let_go => dragging.cancel()
+  }
+}
+
+pub view KeySheet() {
+  <shortcuts.Sheet commands={@commands}/>
+}
