@@ -31,3 +31,5 @@ h1 { font-size: 1.75rem; line-height: 1.1 }
 .brief { grid-area: brief }
 .editor { grid-area: editor }
 .results { grid-area: results; display: grid; gap: 0.9rem; min-width: 0 }
+
+.below { margin-top: 3rem }

@@ -6,6 +6,7 @@ import ./controls { Controls }
 import ./editor { Editor }
 import ./filling { Filling }
 import ./keys
+import ./logbook { Logbook }
 import ./results { Results }
 import ./wording
 import ./workbench
@@ -31,6 +32,7 @@ view Page() {
         <Filling/>
       </div>
     </tabs.Panel>
+    <Logbook class="below"/>
     <tooltips.Tooltips/>
   </main>
 }

@@ -1,6 +1,6 @@
 // The course of each chute in the drawing. One to the next shelf drops straight down. The others go
 // down the right side or up the left, in a lane for each destination, so none crosses a tray.
-import ./design { Design, Face, Place, faces }
+import ./design { Design, Face, Place }
 import ./layout { Layout, Point, board_width, shelf_left, shelf_width }
 
 // The room that each face takes on a chute's label.
@@ -55,7 +55,7 @@ fn plan_chutes(design: Design) -> List<Chute> {
   var plan = List<Chute>()
   for from in design.places() {
     for to in design.places() {
-      leaving = faces.filter(face => design.destination(from, face) == to)
+      leaving = design.faces_between(from, to)
       if to != from and not leaving.is_empty() { plan.push(Chute { from, to, faces: leaving }) }
     }
   }

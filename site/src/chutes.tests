@@ -1,3 +1,4 @@
+import ./design { faces }
 import ./samples { Sketch }
 
 test "every face that leaves is on one chute, from its tray to its destination" (sketch: Sketch) {

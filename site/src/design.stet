@@ -60,6 +60,10 @@ pub fn Design.destination(self, from: Place, face: Face) -> Place {
   }
 }
 
+pub fn Design.faces_between(self, from: Place, to: Place) -> List<Face> {
+  faces.filter(face => @destination(from, face) == to)
+}
+
 // The other trays that have a chute into this one.
 pub fn Design.feeders(self, tray: Size) -> List<Size> {
   var feeders = List<Size>()

@@ -1,6 +1,7 @@
 // A test of the design: one run that's shown shake by shake, and then the quick trials.
 import random
 import ./design { dice_count }
+import ./logbook
 import ./progress
 import ./run { Roll, ringing_time, roll_dice }
 import ./scene { Motion, Pose, Scene }
@@ -100,6 +101,7 @@ fn advance_trials(milliseconds: F64) {
 
 fn finish() {
   @phase = :finished
+  logbook.record(workbench.challenge, @scene.run.design, @tally)
   if @has_passed { progress.mark_passed(workbench.challenge) }
 }
 

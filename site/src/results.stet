@@ -1,8 +1,7 @@
 // What the trials showed, and whether the design passed.
-import ./design { Design }
 import ./experiment
 import ./histogram { Histogram }
-import ./odds { Odds }
+import ./logbook
 import ./progress
 import ./tally { Timing, trial_count }
 import ./wording
@@ -32,8 +31,8 @@ pub view Results() {
       tally={experiment.tally}
       target={@target}
       odds={workbench.odds}
-      rival={Odds(Design())}
-      rival_name="One tray of sixes"
+      rival={logbook.rival}
+      rival_name={logbook.rival_name}
     />
     <div class="verdict" role="status" class.passed={experiment.has_passed}>
       match experiment.phase {

@@ -1,0 +1,136 @@
+// The record of finished tests, from which a design can be restored or compared.
+import fields
+import json { Json }
+import storage
+import extra/data_table { column }
+import ./challenge { Challenge }
+import ./design { Design }
+import ./notation
+import ./odds { Odds }
+import ./tally { Tally }
+import ./wording
+import ./workbench
+
+const max_entries = 30
+
+// The design is in the notation.
+data Entry { number: Int, challenge: Challenge, design: Text, on_time: Int, is_passed: Bool }
+Entry is Json
+
+// An entry as the table shows it.
+pub data Row {
+  number: Int,
+  challenge: Text,
+  design: Text,
+  chutes: Text,
+  quota: Int,
+  on_time: Int,
+  is_passed: Bool,
+}
+
+pub Row is fields.Fields
+
+// The newest comes first.
+live entries = storage.slot<List<Entry>>("logbook", [])
+live rows = @entries.value.filter_map(row_for)
+
+// The histogram compares the trials with this test's design, or else with the classic tray.
+var compared: Row? = none
+
+pub live rival = Odds(if @compared is some(row) { notation.literal(row.design) } else { Design() })
+
+pub live rival_name = if @compared is some(row) {
+  "Odds of test {row.number}"
+} else {
+  "One tray of sixes"
+}
+
+pub fn record(challenge: Challenge, design: Design, tally: Tally) {
+  @entries.change(it => {
+    it.insert(0, Entry {
+      number: (it.first()?.number else 0) + 1,
+      challenge,
+      design: notation.write(design),
+      on_time: tally.count(challenge.target, :on_time),
+      is_passed: challenge.is_passed_by(design, tally),
+    })
+
+    it.truncate(max_entries)
+  })
+
+  // Once its row has gone, there would be no button to end the comparison.
+  if @compared is some(row) and not @rows.has(row) { @compared = none }
+}
+
+fn row_for(entry: Entry) -> Row? {
+  design = try notation.parse(entry.design)
+  Row {
+    number: entry.number,
+    challenge: entry.challenge.title,
+    design: entry.design,
+    chutes: wording.chutes(design),
+    quota: design.quota,
+    on_time: entry.on_time,
+    is_passed: entry.is_passed,
+  }
+}
+
+fn toggle_comparison(row: Row) {
+  @compared = if @compared == row { none } else { row }
+  Window.scroll_into_view("histogram")
+}
+
+fn restore(row: Row) {
+  workbench.load(notation.literal(row.design))
+  Window.scroll_into_view("board")
+}
+
+pub view Logbook(...section) {
+  live columns = [
+    column("number", "Test"),
+    column("challenge", "Challenge"),
+    column("chutes", "Chutes", sortable: false),
+    column("quota", "Pan", numeric: true),
+    column("on_time", "On time", numeric: true),
+    column("is_passed", "Result"),
+    column("design", "Design", sortable: false),
+  ]
+  live table = data_table.table(@rows, row => "{row.number}", @columns, is_paged: false)
+
+  <section ...>
+    <h2>"Logbook"</h2>
+    <data_table.Table
+      table={@table}
+      label="Logbook"
+      style.max-height="28rem"
+      empty="Your last {max_entries} tests will be kept here, to compare and restore."
+    >
+      view cell(row, field) {
+        match field {
+          "number" => "Test {row.number}"
+          "chutes" => <span class="chutes">{row.chutes}</span>
+          "on_time" => "{wording.share_of_trials(row.on_time)}"
+          "is_passed" => <span class="badge" class.success={row.is_passed}>
+            if row.is_passed { "Passed" } else { "Not passed" }
+          </span>
+          "design" => <RowButtons row={row}/>
+          else => "{@table.cell_text(row, field)}"
+        }
+      }
+    </data_table.Table>
+  </section>
+}
+
+view RowButtons(row: Row) {
+  <button
+    class="small ghost"
+    aria-label="Compare with test {row.number}"
+    aria-pressed={@compared == row}
+    on.click={toggle_comparison(row)}
+  >
+    "Compare"
+  </button>
+  <button class="small ghost" aria-label="Restore test {row.number}" on.click={restore(row)}>
+    "Restore"
+  </button>
+}

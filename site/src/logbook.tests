@@ -1,0 +1,42 @@
+import test_tabs { css, open_tab, wait }
+import ./steps { faces_on, open_design, run_trials, text_of }
+
+with test_tabs
+
+test "a finished test is logged with its score, and outlasts a reload" {
+  tab = open_design("AAAAAB-ABBBBP-83")
+  run_trials(tab)
+  score = text_of(tab, ".score")
+  tab.reload()
+  expect text_of(tab, "td")
+    .starts_with("Test 1 | About thirty | A: 6→B · B: 1→A, 6→pan | 83 | {score} | Passed")
+}
+
+test "an earlier design can be compared and restored" {
+  tab = open_design("AAAAPP-90")
+  run_trials(tab)
+  tab.click("Compare with test 1")
+  expect text_of(tab, ".key-rival") == "Odds of test 1"
+  expect tab.attribute(css(".rival"), "points") == tab.attribute(css(".exact"), "points")
+
+  tab.click("4 to the pan")
+  run_trials(tab)
+  expect text_of(tab, ".chutes") == "A: 456→pan | A: 56→pan"
+  expect text_of(tab, ".badge") == "Not passed | Not passed"
+  expect tab.attribute(css(".rival"), "points") != tab.attribute(css(".exact"), "points")
+
+  tab.click("Compare with test 1")
+  expect text_of(tab, ".key-rival") == "One tray of sixes"
+  tab.click("Restore test 1")
+  expect faces_on(tab, "AP") == [5, 6] and tab.count(css(".score")) == 0
+}
+
+test "two tabs that test at the same time keep their own designs, and share the logbook" {
+  (first, second) = (open_design("PPPPPP-1"), open_tab("/"))
+  second.click("1 stays")
+  first.click("Skip to trials")
+  second.click("Skip to trials")
+  wait(5s)
+  expect first.texts(css(".chutes")).sorted() == ["A: 123456→pan", "A: 23456→pan"]
+  expect faces_on(first, "AP").size == 6 and faces_on(second, "AP").size == 5
+}
