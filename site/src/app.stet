@@ -8,6 +8,7 @@ import ./filling { Filling }
 import ./keys
 import ./logbook { Logbook }
 import ./results { Results }
+import ./sound { SoundButton }
 import ./wording
 import ./workbench
 
@@ -19,6 +20,7 @@ view Page() {
         <p>"Make a hundred dice ring a bell after about thirty shakes."</p>
       </hgroup>
       <ChallengeTabs/>
+      <div class="extras"><SoundButton/></div>
     </header>
     <tabs.Panel id="challenges" class="bench">
       <Brief class="brief"/>

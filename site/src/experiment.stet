@@ -5,6 +5,7 @@ import ./logbook
 import ./progress
 import ./run { Roll, ringing_time, roll_dice }
 import ./scene { Motion, Pose, Scene }
+import ./sound
 import ./tally { Tally, trial_count }
 import ./workbench
 
@@ -66,10 +67,7 @@ pub fn skip_ahead() {
   if @phase == :trials { return }
   if @scene.run.is_over() { reset() }
   end_shake()
-  while not @scene.run.is_over() {
-    begin_shake()
-    end_shake()
-  }
+  while not @scene.run.is_over() { show(next_scene()) }
 }
 
 task animate {
@@ -118,13 +116,22 @@ fn shake_duration() -> F64 {
   max(slowest_shake_ms - 100.0 * F64(@scene.run.shakes), fastest_shake_ms)
 }
 
-fn begin_shake() {
+fn next_scene() -> Scene {
   roll = roll_dice(edit @rng)
-  @motion = Motion { after: @scene.shaken(roll) }
+  @scene.shaken(roll)
+}
+
+fn begin_shake() {
+  sound.rattle(dice_count - @scene.run.count_in(:pan))
+  @motion = Motion { after: next_scene() }
 }
 
 fn end_shake() {
-  ended = @motion.take() else return
-  @shaken_scene = ended.after
+  if @motion.take() is some(ended) { show(ended.after) }
+}
+
+fn show(shaken: Scene) {
+  @shaken_scene = shaken
+  if @scene.run.has_rung() { sound.ring() }
   if @scene.run.is_over() { @phase = :trials }
 }
