@@ -1,13 +1,16 @@
 import widgets/tabs
+import widgets/toasts
 import widgets/tooltips
 import ./board { Board }
 import ./brief { Brief, ChallengeTabs }
 import ./controls { Controls }
 import ./editor { Editor }
 import ./filling { Filling }
+import ./guide { Guide }
 import ./keys
 import ./logbook { Logbook }
 import ./results { Results }
+import ./sharing { ShareButton }
 import ./sound { SoundButton }
 import ./wording
 import ./workbench
@@ -20,7 +23,7 @@ view Page() {
         <p>"Make a hundred dice ring a bell after about thirty shakes."</p>
       </hgroup>
       <ChallengeTabs/>
-      <div class="extras"><SoundButton/></div>
+      <div class="extras"><ShareButton/><SoundButton/></div>
     </header>
     <tabs.Panel id="challenges" class="bench">
       <Brief class="brief"/>
@@ -35,6 +38,8 @@ view Page() {
       </div>
     </tabs.Panel>
     <Logbook class="below"/>
+    <Guide class="below"/>
+    <toasts.ToastList/>
     <tooltips.Tooltips/>
   </main>
 }

@@ -19,7 +19,7 @@ pub view Results() {
   <section aria-label="Results">
     <header>
       <h2>"When the bell rang"</h2>
-      <dl>
+      <dl class="timings">
         for timing in Timing.all {
           <div>
             <dt>{timing_label(timing)}</dt><dd>{experiment.tally.count(@target, timing)}</dd>

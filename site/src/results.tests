@@ -23,7 +23,7 @@ test "trials follow the visible run by themselves" {
   wait(1s)
   expect tab.count(css(".bar")) == 0
   expect becomes_true(10s, () => text_of(tab, ".score") == "0.0%")
-  expect text_of(tab, "dd") == "500 | 0 | 0" and trials_on(tab, 2) == 500
+  expect text_of(tab, ".timings dd") == "500 | 0 | 0" and trials_on(tab, 2) == 500
   expect text_of(tab, ".spread") == "Median 2. The middle 90%: 2 to 2."
   expect number_at(tab, ".bar", "x").is_near(30.0 + 1.5 * 5.7 + 0.4, 0.01)
 }
@@ -32,7 +32,7 @@ test "a chain of two passes, and its bars, counts and score agree" {
   tab = open_design("AAAAAB-BBBBBP-97")
   run_trials(tab)
   (early, on_time) = (trials_between(tab, 1, 24), trials_between(tab, 25, 35))
-  expect text_of(tab, "dd") == "{early} | {on_time} | {500 - early - on_time}"
+  expect text_of(tab, ".timings dd") == "{early} | {on_time} | {500 - early - on_time}"
   expect text_of(tab, ".score") == "{on_time / 5}.{on_time % 5 * 2}%"
   expect text_of(tab, ".outcome") == "Passed." and tab.count(css(".bar.on-time")) == 11
   expect text_of(tab, ".long-run") == "In the long run, 89.2% are on time."
@@ -55,7 +55,7 @@ test "one tray of sixes doesn't pass" {
 test "silent trials count as late, and have their own bar" {
   tab = open_design("BBBPPP-BBBBBB-100")
   run_trials(tab)
-  expect text_of(tab, "dd") == "0 | 0 | 500"
+  expect text_of(tab, ".timings dd") == "0 | 0 | 500"
   expect tab.attribute(css(".bar"), "data-tip") == "Silent after 60: 500 trials"
   expect text_of(tab, ".spread") == "500 trials were still silent after 60 shakes."
 }
@@ -67,12 +67,12 @@ test "an edit during the trials throws them away" {
   expect tab.count(css(".bar")) > 0 and tab.is_disabled("Skip to trials")
   tab.click("One die fewer")
   wait(5s)
-  expect text_of(tab, "dd") == "0 | 0 | 0" and tab.count(css(".score")) == 0
+  expect text_of(tab, ".timings dd") == "0 | 0 | 0" and tab.count(css(".score")) == 0
 }
 
 test "a second test starts its count afresh" {
   tab = open_design("PPPPPP-1")
   run_trials(tab)
   run_trials(tab)
-  expect text_of(tab, "dd") == "500 | 0 | 0"
+  expect text_of(tab, ".timings dd") == "500 | 0 | 0"
 }

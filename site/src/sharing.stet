@@ -1,0 +1,47 @@
+// Links that carry a design and its challenge.
+import browser
+import icons { Icon }
+import router
+import widgets/toasts
+import ./challenge { Challenge }
+import ./notation
+import ./workbench
+
+task open_link {
+  text = router.query("design") else return
+  if Challenge.from_name(router.query("challenge") else "") is some(challenge) {
+    workbench.choose(challenge)
+  }
+
+  if notation.parse(text) is some(design) {
+    workbench.load(design)
+  } else {
+    toasts.show("The design in that link couldn't be read.", kind: :error)
+  }
+
+  // Otherwise a reload would put the link's design back over any later edits.
+  router.replace("/")
+}
+
+action copy_link() {
+  skip if running
+
+  query = "design={notation.write(workbench.design)}&challenge={workbench.challenge.name}"
+  link = "{window.location.origin}/?{query}"
+  if await Clipboard.write(link) {
+    toasts.show("A link to this design has been copied.", kind: :success)
+  } else {
+    toasts.show("This browser wouldn't copy the link, which is {link}", duration: 0s)
+  }
+}
+
+pub view ShareButton() {
+  <button
+    class="ghost icon"
+    aria-label="Copy a link"
+    data-tip="Copy a link to this design"
+    on.click={copy_link()}
+  >
+    <Icon name={icons.link}/>
+  </button>
+}

@@ -1,0 +1,32 @@
+import test_tabs { open_tab }
+import ./steps { faces_on, open_design, text_of }
+
+with test_tabs
+
+test "a copied link opens the same design and challenge for a friend" {
+  tab = open_design("AAAABB-BBBBBP-42")
+  tab.click("Clockwork")
+  tab.click("Copy a link")
+  link = tab.copied() else ""
+  friend = open_tab("/?{link.cut('?').1 else ""}", browser: "friend")
+  expect faces_on(friend, "AB") == [5, 6] and friend.is_visible("42 dice")
+  expect text_of(friend, ".goal").contains("29 to 31")
+
+  friend.click("One die more")
+  friend.reload()
+  expect friend.is_visible("43 dice")
+}
+
+test "undo brings back the design that a link replaced" {
+  tab = open_design("AAAAAP-7")
+  tab.visit("/?design=PPPPPP-9")
+  expect tab.is_visible("9 dice")
+  tab.click("Undo")
+  expect tab.is_visible("7 dice")
+}
+
+test "a broken link says so, and leaves the design alone" {
+  tab = open_design("AAAAAP-7")
+  tab.visit("/?design=AAAAAB-9")
+  expect tab.is_visible("The design in that link couldn't be read.") and tab.is_visible("7 dice")
+}
