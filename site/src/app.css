@@ -1,5 +1,7 @@
+/* The board is as wide as it can be while it and its buttons fit the window's height. */
 main {
-  max-width: 96rem;
+  --board-width: clamp(26rem, (100vh - 9.5rem) * 0.8, 42rem);
+  max-width: max(78rem, 2 * var(--board-width) + 22rem);
   margin-inline: auto;
   padding: 0.9rem clamp(0.75rem, 2vw, 2rem) 4rem;
 }
@@ -7,17 +9,17 @@ main {
 .masthead {
   display: flex;
   flex-wrap: wrap;
-  gap: 0.5rem 2rem;
+  gap: 0.5rem 1rem;
   align-items: end;
-  justify-content: space-between;
   margin-bottom: 1rem;
 }
 
+hgroup { flex: 1 }
+.alert { margin: 0 }
+.extras { display: flex }
 h1 { font-size: 1.75rem; line-height: 1.1 }
 
-/* The board is as wide as it can be while it and its buttons fit the window's height. */
 .bench {
-  --board-width: clamp(24rem, (100vh - 10.5rem) * 0.8, 40rem);
   display: grid;
   grid-template: "brief machine results" auto "editor machine results" 1fr
     / 18rem minmax(0, var(--board-width)) minmax(24rem, 1fr);
@@ -33,3 +35,26 @@ h1 { font-size: 1.75rem; line-height: 1.1 }
 .results { grid-area: results; display: grid; gap: 0.9rem; min-width: 0 }
 
 .below { margin-top: 3rem }
+
+/* On a tablet, the two charts go side by side under the machine. */
+@media (width < 72rem) {
+  .masthead > :global([role="tablist"]) { order: 1; width: 100% }
+
+  .bench {
+    grid-template: "brief machine" auto "editor machine" 1fr "results results" auto
+      / 18rem minmax(0, 1fr);
+  }
+
+  .machine { width: min(100%, var(--board-width)); margin-inline: auto }
+  .results { grid-template-columns: 1fr 1fr; gap: 1rem 2rem; align-items: start }
+  .alert { grid-column: 1 / -1 }
+}
+
+/* On a phone, the page reads in the order of the work: design, run, results. */
+@media (width < 44rem) {
+  h1 { font-size: 1.5rem }
+
+  .bench { grid-template: "brief" "editor" "machine" "results" / minmax(0, 1fr) }
+  .machine { width: 100% }
+  .results { grid-template-columns: minmax(0, 1fr) }
+}

@@ -11,8 +11,8 @@ table play_label(phase: Phase) -> Str {
 }
 
 fn describe(run: Run) -> Text {
-  if run.has_rung() { return "Rang on shake {run.shakes}" }
-  if run.is_over() { "Silent after {run.shakes}" } else { "Shake {run.shakes}" }
+  if run.has_rung() { return "Rang on {run.shakes}" }
+  if run.is_over() { "Silent at {run.shakes}" } else { "Shake {run.shakes}" }
 }
 
 pub view Controls() {

@@ -20,6 +20,7 @@ h2 { margin-inline-end: auto }
 
 .token.flagged { outline: 2px dashed var(--destructive); outline-offset: 1px }
 
+.tip { margin: 0.25rem 0 0; font-size: 0.75rem }
 .supply { margin-bottom: 0.3rem; font-size: 0.75rem }
 
 .exits {

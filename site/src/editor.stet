@@ -18,23 +18,15 @@ table Example | title: Str                    | text: Str {
 pub view Editor(...section) {
   <section class="editor" aria-label="Design" ...>
     <Toolbar/>
+    <TrayButtons/>
     <TrayTabs/>
     <tabs.Panel id="trays">
       <ExitGrid tray={workbench.selected_tray} key={workbench.selected_tray}/>
     </tabs.Panel>
-    <div class="row tray-buttons">
-      <button class="small" disabled={not workbench.can_add_tray} on.click={workbench.add_tray()}>
-        <Icon name={icons.plus}/>"Add a tray"
-      </button>
-      <button
-        class="small ghost"
-        disabled={not workbench.can_remove_tray}
-        on.click={workbench.remove_selected_tray()}
-      >
-        <Icon name={icons.trash_2}/>"Remove tray {letter(:tray(workbench.selected_tray))}"
-      </button>
-    </div>
     <QuotaField/>
+    <p class="muted tip">
+      "You can also drag a tray's faces across the machine, to wherever they should go."
+    </p>
   </section>
 }
 
@@ -68,6 +60,22 @@ view Toolbar() {
       <Icon name={icons.redo_2}/>
     </button>
   </header>
+}
+
+// These come before the grid, so that they hold still as it grows.
+view TrayButtons() {
+  <div class="row tray-buttons">
+    <button class="small" disabled={not workbench.can_add_tray} on.click={workbench.add_tray()}>
+      <Icon name={icons.plus}/>"Add a tray"
+    </button>
+    <button
+      class="small ghost"
+      disabled={not workbench.can_remove_tray}
+      on.click={workbench.remove_selected_tray()}
+    >
+      <Icon name={icons.trash_2}/>"Remove tray {letter(:tray(workbench.selected_tray))}"
+    </button>
+  </div>
 }
 
 view TrayTabs() {

@@ -22,7 +22,7 @@ test "each shake moves the dice one tray, and the bell rings when the pan fills"
   expect counts(tab) == [0, 100, 0] and timer(tab) == "Shake 1" and tab.count(css(".ringing")) == 0
   tab.click("One shake")
   wait(2s)
-  expect counts(tab) == [0, 0, 100] and timer(tab) == "Rang on shake 2"
+  expect counts(tab) == [0, 0, 100] and timer(tab) == "Rang on 2"
   expect tab.count(css(".ringing")) == 1
 }
 
@@ -42,7 +42,7 @@ test "a paused run stays where it is, and resumes from there" {
   expect timer(tab) == "Shake 1"
   tab.click("Resume")
   expect timer(tab) == "Shake 1"
-  expect becomes_true(3s, () => timer(tab) == "Rang on shake 3")
+  expect becomes_true(3s, () => timer(tab) == "Rang on 3")
 }
 
 test "an edit in the middle of a shake puts every die back" {
@@ -57,7 +57,7 @@ test "an edit in the middle of a shake puts every die back" {
 test "a machine that can't ring is given up" {
   tab = open_design("AAAAAA-1")
   tab.click("Skip to trials")
-  expect timer(tab) == "Silent after 60" and tab.count(css(".ringing")) == 0
+  expect timer(tab) == "Silent at 60" and tab.count(css(".ringing")) == 0
   tab.click("Run again")
   expect timer(tab) == "Shake 0"
 }
@@ -65,9 +65,19 @@ test "a machine that can't ring is given up" {
 test "the keys shake and run, and one shake too many doesn't spoil the trials" {
   tab = open_design("BBBBBB-PPPPPP-100")
   for _ in 0..5 { tab.press("s") }
-  expect becomes_true(5s, () => tab.count(css(".score")) == 1) and timer(tab) == "Rang on shake 2"
+  expect becomes_true(5s, () => tab.count(css(".score")) == 1) and timer(tab) == "Rang on 2"
   tab.press("r")
   expect tab.is_visible("Pause") and timer(tab) == "Shake 0"
   tab.press("t")
-  expect timer(tab) == "Rang on shake 2"
+  expect timer(tab) == "Rang on 2"
+}
+
+test "dice are seen to travel, except by someone who asked for less motion" {
+  is_reduced = each(false, true)
+  tab = open_design("BBBBBB-PPPPPP-100")
+  tab.set_reduced_motion(is_reduced)
+  tab.reload()
+  tab.click("One shake")
+  wait(800ms)
+  expect tab.count(css(".traveling.tint-2")) == if is_reduced { 0 } else { 100 }
 }

@@ -27,7 +27,7 @@ pub view Guide(...footer) {
         "come down as a wave, and the bell can ring in the thick of it, where no single die matters."
       </p>
     </section>
-    <section class="wide-only">
+    <section class="keys">
       <h2>"Keys"</h2>
       <KeySheet/>
     </section>

@@ -87,13 +87,13 @@ fn restore(row: Row) {
 
 pub view Logbook(...section) {
   live columns = [
-    column("number", "Test"),
-    column("challenge", "Challenge"),
+    column("number", "Test", width: 90),
+    column("challenge", "Challenge", width: 160),
     column("chutes", "Chutes", sortable: false),
-    column("quota", "Pan", numeric: true),
-    column("on_time", "On time", numeric: true),
-    column("is_passed", "Result"),
-    column("design", "Design", sortable: false),
+    column("quota", "Pan", width: 80, numeric: true),
+    column("on_time", "On time", width: 110, numeric: true),
+    column("is_passed", "Result", width: 145),
+    column("design", "Design", sortable: false, width: 190),
   ]
   live table = data_table.table(@rows, row => "{row.number}", @columns, is_paged: false)
 
@@ -123,14 +123,14 @@ pub view Logbook(...section) {
 
 view RowButtons(row: Row) {
   <button
-    class="small ghost"
+    class="small"
     aria-label="Compare with test {row.number}"
     aria-pressed={@compared == row}
     on.click={toggle_comparison(row)}
   >
     "Compare"
   </button>
-  <button class="small ghost" aria-label="Restore test {row.number}" on.click={restore(row)}>
+  <button class="small" aria-label="Restore test {row.number}" on.click={restore(row)}>
     "Restore"
   </button>
 }

@@ -72,7 +72,7 @@ view Verdict() {
     }
     <span class="spread">{wording.spread(experiment.tally)}</span>
     <span class="long-run">
-      "In the long run, {wording.percent(workbench.odds.on_time(@target))} are on time."
+      "In the long run, {wording.chance(workbench.odds.on_time(@target))} are on time."
     </span>
   </p>
 }

@@ -54,7 +54,12 @@ pub fn rule(condition: Condition) -> Text? {
   }
 }
 
-pub fn percent(share: F64) -> Text { "{(share * 100.0).to_fixed(1)}%" }
+fn percent(share: F64) -> Text { "{(share * 100.0).to_fixed(1)}%" }
+
+// Rounding mustn't turn a near certainty into a promise.
+pub fn chance(share: F64) -> Text {
+  if share > 0.999 { "over 99.9%" } else if share < 0.001 { "under 0.1%" } else { percent(share) }
+}
 
 pub fn share_of_trials(trials: Int) -> Text { percent(F64(trials) / F64(trial_count)) }
 
@@ -72,6 +77,8 @@ pub fn crossing(odds: Odds) -> Text {
   flow = odds.average_in_pan(shake) - odds.average_in_pan(shake - 1)
   moral = if flow < 1.0 {
     "That's a trickle, so the luck of a few dice decides the time."
+  } else if flow < 2.0 {
+    "A steeper curve would leave less to luck."
   } else {
     "In a stream like that, one die's luck hardly matters."
   }
