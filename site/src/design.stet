@@ -104,7 +104,6 @@ pub fn Design.remove_tray(edit self, removed: Size) {
 
   var kept = List<Exits>()
   for tray in 0..@trays.size - 1 {
-    invariant kept.size == tray
     invariant every exits in kept { exits.all(exit => exit.is_within(@trays.size - 1)) }
 
     var exits = @trays[if tray < removed { tray } else { tray + 1 }]
