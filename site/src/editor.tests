@@ -80,3 +80,10 @@ test "a damaged save gives the classic tray" {
 test "every example is a design" {
   expect Example.all.all(example => notation.parse(example.text) is not none)
 }
+
+test "each of a tray's faces has the color of the place that it goes to" {
+  tab = open_design("BAAPAA-BBBBBP-50")
+  expect tab.attribute(css(".tray.tint-1 .exit.tint-2 .die"), "data-face") == "1"
+  expect tab.attribute(css(".tray.tint-1 .exit.tint-0 .die"), "data-face") == "4"
+  expect tab.count(css(".tray.tint-1 .exit.stays")) == 4
+}

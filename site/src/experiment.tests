@@ -81,3 +81,10 @@ test "dice are seen to travel, except by someone who asked for less motion" {
   wait(800ms)
   expect tab.count(css(".traveling.tint-2")) == if is_reduced { 0 } else { 100 }
 }
+
+test "the dice that show a six are just those that have retired" {
+  tab = open_design("AAAAAP-100")
+  for _ in 0..2 { tab.click("One shake") }
+  wait(2s)
+  expect counts(tab)[1] > 0 and tab.count(css("#dice [data-face='6']")) == counts(tab)[1]
+}

@@ -1,4 +1,4 @@
-import test_tabs { css, open_tab, wait }
+import test_tabs { css, open_tab, role, wait }
 import ./steps { faces_on, open_design, run_trials, text_of }
 
 with test_tabs
@@ -39,4 +39,23 @@ test "two tabs that test at the same time keep their own designs, and share the 
   wait(5s)
   expect first.texts(css(".chutes")).sorted() == ["A: 123456→pan", "A: 23456→pan"]
   expect faces_on(first, "AP").size == 6 and faces_on(second, "AP").size == 5
+}
+
+test "a full logbook drops its oldest test, and any comparison with it" {
+  tab = open_design("PPPPPP-1")
+  full = List.filled_by(30, index => Entry {
+    number: 30 - index,
+    challenge: :clockwork,
+    design: "AAAAAP-5",
+    on_time: 0,
+    is_passed: false,
+  })
+
+  tab.store(:local, "logbook", json.encode(full))
+  tab.click(role(:button, "Test"))
+  tab.click("Compare with test 1")
+  run_trials(tab)
+  kept = json.decode<List<Entry>>(tab.stored(:local, "logbook") else "")
+  expect kept.size == 30 and kept[0].number == 31 and kept[29].number == 2
+  expect text_of(tab, ".key-rival") == "One tray of sixes"
 }

@@ -1,0 +1,11 @@
+import ./run { Shakes }
+
+test "the middle 90% leaves out a twentieth of the trials at each end" {
+  // Ten trials ring on each shake from 1 to 50.
+  tally = Tally { times: List.filled_by(500, trial => Shakes.of(trial / 10 + 1)) }
+  expect spread(tally) == "Median 25. The middle 90%: 3 to 48."
+}
+
+test "a chance is never rounded to a certainty" {
+  expect [0.0004, 0.5, 0.9996].map(chance) == ["under 0.1%", "50.0%", "over 99.9%"]
+}
