@@ -60,6 +60,14 @@ test "silent trials count as late, and have their own bar" {
   expect text_of(tab, ".spread") == "500 trials were still silent after 60 shakes."
 }
 
+test "trials that ring on shake 60 are drawn there, and not among the silent ones" {
+  tab = open_design("AAAAAB-BBBBBC-CCCCCD-DDDDDE-EEEEEF-FFFFFG-GGGGGH-HHHHHP-80")
+  run_trials(tab)
+  silent = 500 - trials_between(tab, 1, 60)
+  expect trials_on(tab, 60) > 0
+  expect tab.count(css(".bar[data-tip='Silent after 60: {silent} trials']")) == 1
+}
+
 test "an edit during the trials throws them away" {
   tab = open_design("AAAAAB-BBBBBP-97")
   tab.click("Skip to trials")

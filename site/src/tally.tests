@@ -10,6 +10,11 @@ test "both ends of the window are inside it" {
   expect tally.histogram()[24..27] == [1, 2, 0] and tally.silent_count() == 16
 }
 
+test "a bell on shake 60 has the last bar, and isn't silent" {
+  tally = tally_of([(3, 60), (1, none)])
+  expect tally.histogram()[60] == 3 and tally.silent_count() == 1 and tally.percentile(75) == 60
+}
+
 test "exactly the share that's asked for passes, and one trial less doesn't" {
   expect tally_of([(400, 30), (100, none)]).passes(target)
   expect not tally_of([(399, 30), (101, none)]).passes(target)
