@@ -26,7 +26,28 @@ pub table hint(challenge: Challenge) -> Str {
   :first_die    => "The luckiest die beats even eight slow trays. Add chutes that send dice back up."
 }
 
+// What each condition asks, as the page words it.
+spec fn Condition.allows(self, design: Design) -> Bool {
+  match self {
+    :anything => true
+    :few_trays(most) => design.trays.size <= most
+    :quota(quota) => design.quota == quota
+    :no_resting => every tray, exits in design.trays {
+      every exit in exits { exit != :tray(tray) }
+    }
+  }
+}
+
+// A pass takes the condition, all 500 trials, and the challenge's share of them inside its window.
+pub spec fn Challenge.accepts(self, design: Design, tally: Tally) -> Bool {
+  @condition.allows(design)
+    and tally.times.size == 500
+    and tally.inside(@target) >= 5 * @target.percent
+}
+
 pub fn Condition.is_met_by(self, design: Design) -> Bool {
+  claim result == @allows(design)
+
   match self {
     :anything => true
     :few_trays(most) => design.trays.size <= most
@@ -44,6 +65,13 @@ fn lets_dice_rest(design: Design) -> Bool {
 }
 
 pub fn Challenge.is_passed_by(self, design: Design, tally: Tally) -> Bool {
+  claim result == @accepts(design, tally)
+
+  // Whatever the table says, nothing passes unless most of its trials rang within ten of thirty.
+  claim if result {
+    tally.times.count(time => time is some(shake) and 20 <= shake <= 40) > 250
+  }
+
   @condition.is_met_by(design) and tally.passes(@target)
 }
 

@@ -1,5 +1,6 @@
 import ./notation { literal }
 import ./odds { Odds }
+import ./run { Shakes }
 
 // Each of these does what its challenge's hint says.
 table solution(challenge: Challenge) -> Str {
@@ -29,4 +30,20 @@ test "perfect timing doesn't excuse a broken condition" {
   expect not Challenge.last_die.is_passed_by(literal("AAAAAP-99"), perfect)
   expect not Challenge.first_die.is_passed_by(literal("AAAAAP-2"), perfect)
   expect not Challenge.restless.is_passed_by(literal("BBBBBB-AAAABP-50"), perfect)
+}
+
+test "each challenge passes at its mark on either edge of its window, and not a trial short" {
+  (challenge, first, last, needed) = each(
+    (Challenge.about_thirty, 25, 35, 400),
+    (Challenge.three_trays, 27, 33, 400),
+    (Challenge.last_die, 25, 35, 425),
+    (Challenge.restless, 26, 34, 450),
+    (Challenge.clockwork, 29, 31, 370),
+    (Challenge.first_die, 22, 38, 325),
+  )
+  (edge, beyond) = each((first, first - 1), (last, last + 1))
+  on_time = each(needed, needed - 1)
+  times = List.filled_by(500, trial => Shakes.of(if trial < on_time { edge } else { beyond }))
+  expect challenge.is_passed_by(literal(solution(challenge)), Tally { times })
+    == (on_time == needed)
 }

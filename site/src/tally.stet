@@ -17,16 +17,22 @@ pub fn Target.timing(self, time: Shakes?) -> Timing {
 // Each trial's ringing time, which is none if it was given up.
 pub data Tally { times: List<Shakes?> = [] }
 
+// How many trials rang inside the window, both ends included.
+pub spec fn Tally.inside(self, target: Target) -> Int {
+  @times.count(time => time is some(shake) and target.first <= shake <= target.last)
+}
+
 pub fn Tally.is_complete(self) -> Bool { @times.size == trial_count }
 
 pub fn Tally.count(self, target: Target, timing: Timing) -> Int {
+  claim if timing == :on_time { result == @inside(target) }
+
   @times.count(time => target.timing(time) == timing)
 }
 
 pub fn Tally.passes(self, target: Target) -> Bool {
   // Silent trials count against a design, and a lucky start can't pass it.
-  spec inside = @times.count(time => time is some(shake) and target.first <= shake <= target.last)
-  claim result == (@times.size == 500 and inside >= 5 * target.percent)
+  claim result == (@times.size == 500 and @inside(target) >= 5 * target.percent)
 
   @is_complete() and @count(target, :on_time) * 100 >= trial_count * Int(target.percent)
 }
