@@ -28,6 +28,13 @@ pub live scene = @shaken_scene else Scene(workbench.design, first_roll())
 pub live has_passed = workbench.challenge.is_passed_by(@scene.run.design, @tally)
 pub live poses = List.filled_by(dice_count, die => pose_of(die))
 
+// The shake that's being shown is the very next one, however the buttons were pressed.
+tested claim if @motion is some(motion) {
+  motion.after.run.shakes == @scene.run.shakes + 1 and every die, place in @scene.run.dice {
+    motion.after.run.dice[die] == workbench.design.destination(place, motion.after.roll[die])
+  }
+}
+
 // The faces that the dice show before the first shake, which decide nothing.
 fn first_roll() -> Roll {
   var fixed = random.new(30)

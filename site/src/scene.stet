@@ -12,16 +12,41 @@ const rattle_share = 0.28
 const stagger = 0.35
 
 // `pan_counts` has the number of dice in the pan after each shake so far, starting at shake 0.
-pub data Scene { run: Run, roll: Roll, seats: List<Int>, pan_counts: List<Int> = [0] }
+pub type Scene {
+  pub readonly run: Run,
+  pub readonly roll: Roll,
+  seats: List<Int>,
+  pub readonly pan_counts: List<Int> = [0],
+}
 
 // How to draw one die. `bound_for` is where it's going, if it's leaving its tray.
 pub data Pose { face: Face, at: Point, degrees: F64 = 0.0, bound_for: Place? = none }
 
 pub fn Scene.new(design: Design, roll: Roll) -> Scene {
+  claim result.run.design == design and result.run.shakes == 0
+
   Scene { run: Run(design), roll, seats: List.filled_by(dice_count, die => die) }
 }
 
 pub fn Scene.shaken(self, roll: Roll) -> Scene {
+  claim result.run.design == @run.design and result.run.shakes == @run.shakes + 1
+  claim result.pan_counts == @pan_counts + [result.run.dice.count(place => place == :pan)]
+
+  // Each die in a tray shows the face that it rolled, and has moved once, by that face.
+  claim every die, place in @run.dice {
+    if place is :tray(tray) {
+      result.roll[die] == roll[die]
+        and result.run.dice[die] == @run.design.trays[tray][result.roll[die] - 1]
+    }
+  }
+
+  // A die in the pan stays there, and keeps the face that brought it.
+  claim every die, place in @run.dice {
+    if place == :pan {
+      result.run.dice[die] == :pan and result.roll[die] == @roll[die]
+    }
+  }
+
   var after = self
   after.run.shake(roll)
   after.pan_counts.push(after.run.count_in(:pan))
@@ -57,6 +82,11 @@ pub fn Scene.at_rest(self, die: Int, layout: Layout) -> Pose {
 pub data Motion { after: Scene, progress: F64 = 0.0 }
 
 pub fn Motion.pose(self, die: Int, before: Scene, layout: Layout, chutes: [Chute]) -> Pose {
+  // A die that's drawn in a chute already shows its new face, and is bound for its new place.
+  claim if result.bound_for is some(place) {
+    result.face == @after.roll[die] and place == @after.run.dice[die]
+  }
+
   (start, end) = (before.at_rest(die, layout), @after.at_rest(die, layout))
   if before.run.dice[die] == :pan { return start }
   if @progress < rattle_share {
