@@ -1,6 +1,7 @@
 import widgets/tabs
 import widgets/toasts
 import widgets/tooltips
+import ./batch { Batch }
 import ./board { Board }
 import ./brief { Brief, ChallengeTabs }
 import ./controls { Controls }
@@ -9,11 +10,22 @@ import ./filling { Filling }
 import ./guide { Guide }
 import ./keys
 import ./logbook { Logbook }
+import ./progress
 import ./results { Results }
 import ./sharing { ShareButton }
 import ./sound { SoundButton }
 import ./wording
 import ./workbench
+
+// A medal is only given for a batch that passed that very challenge.
+claim before progress.mark_passed(challenge) {
+  any Batch.has_passed(batch) returned _ {
+    batch.challenge == challenge and challenge.accepts(batch.design, batch.tally)
+  }
+}
+
+// Trials that were cut short are never logged.
+claim before logbook.record(batch) { batch.tally.times.size == 500 }
 
 view Page() {
   <main on.keydown={keys.press(event)}>

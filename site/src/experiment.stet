@@ -1,12 +1,13 @@
 // A test of the design: one run that's shown shake by shake, and then the quick trials.
 import random
+import ./batch { Batch }
 import ./design { dice_count }
 import ./logbook
 import ./progress
-import ./run { Roll, ringing_time, roll_dice }
+import ./run { Roll, roll_dice }
 import ./scene { Motion, Pose, Scene }
 import ./sound
-import ./tally { Tally, trial_count }
+import ./tally { trial_count }
 import ./workbench
 
 const slowest_shake_ms = 1000.0
@@ -21,12 +22,22 @@ var rng = random.new(Random.bytes(8).load_le64(0))
 var prefers_stillness = Window.matches_media("(prefers-reduced-motion: reduce)")
 var shaken_scene: Scene? = none
 var motion: Motion? = none
+var begun_batch: Batch? = none
 pub var phase = Phase.ready
-pub var tally = Tally {}
 
 pub live scene = @shaken_scene else Scene(workbench.design, first_roll())
-pub live has_passed = workbench.challenge.is_passed_by(@scene.run.design, @tally)
+pub live batch = Batch(workbench.challenge, workbench.design, begun: @begun_batch)
 pub live poses = List.filled_by(dice_count, die => pose_of(die))
+
+// Changing the design or the challenge abandons the run and its trials.
+tested claim @scene.run.design == workbench.design
+
+tested claim if @begun_batch is some(begun) {
+  begun.design == workbench.design and begun.challenge == workbench.challenge
+}
+
+// The verdict is up just when every trial is in.
+tested claim (@phase == :finished) == (@batch.tally.times.size == 500)
 
 // The shake that's being shown is the very next one, however the buttons were pressed.
 tested claim if @motion is some(motion) {
@@ -53,7 +64,7 @@ fn pose_of(die: Int) -> Pose {
 pub fn reset() {
   @phase = :ready
   @motion = none
-  @tally = Tally {}
+  @begun_batch = none
   @shaken_scene = none
 }
 
@@ -92,22 +103,20 @@ task animate {
 }
 
 fn advance_trials(milliseconds: F64) {
+  var advanced = @batch
   due = (F64(trial_count) * milliseconds / trials_ms).to_int_clamped(
     1,
-    trial_count - @tally.times.size,
+    trial_count - advanced.tally.times.size,
   )
-  for _ in 0..due {
-    time = ringing_time(@scene.run.design, edit @rng)
-    @tally.times.push(time)
-  }
-
-  if @tally.is_complete() { finish() }
+  for _ in 0..due { advanced.run_trial(edit @rng) }
+  @begun_batch = advanced
+  if advanced.tally.is_complete() { finish(advanced) }
 }
 
-fn finish() {
+fn finish(batch: Batch) {
   @phase = :finished
-  logbook.record(workbench.challenge, @scene.run.design, @tally)
-  if @has_passed { progress.mark_passed(workbench.challenge) }
+  logbook.record(batch)
+  if batch.has_passed() { progress.mark_passed(batch.challenge) }
 }
 
 fn advance_run(milliseconds: F64) {

@@ -3,11 +3,11 @@ import fields
 import json { Json }
 import storage
 import extra/data_table { column }
+import ./batch { Batch }
 import ./challenge { Challenge }
 import ./design { Design }
 import ./notation
 import ./odds { Odds }
-import ./tally { Tally }
 import ./wording
 import ./workbench
 
@@ -45,21 +45,28 @@ pub live rival_name = if @compared is some(row) {
   "One tray of sixes"
 }
 
-pub fn record(challenge: Challenge, design: Design, tally: Tally) {
+pub fn record(batch: Batch) {
   @entries.change(it => {
-    it.insert(0, Entry {
-      number: (it.first()?.number else 0) + 1,
-      challenge,
-      design: notation.write(design),
-      on_time: tally.count(challenge.target, :on_time),
-      is_passed: challenge.is_passed_by(design, tally),
-    })
-
+    it.insert(0, entry_for(batch, (it.first()?.number else 0) + 1))
     it.truncate(max_entries)
   })
 
   // Once its row has gone, there would be no button to end the comparison.
   if @compared is some(row) and not @rows.has(row) { @compared = none }
+}
+
+fn entry_for(batch: Batch, number: Int) -> Entry {
+  claim result.challenge == batch.challenge and result.design == notation.write(batch.design)
+  claim result.on_time == batch.tally.inside(result.challenge.target)
+  claim result.is_passed == result.challenge.accepts(batch.design, batch.tally)
+
+  Entry {
+    number,
+    challenge: batch.challenge,
+    design: notation.write(batch.design),
+    on_time: batch.on_time(),
+    is_passed: batch.has_passed(),
+  }
 }
 
 fn row_for(entry: Entry) -> Row? {

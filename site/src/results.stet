@@ -1,4 +1,5 @@
 // What the trials showed, and whether the design passed.
+import ./batch { Batch }
 import ./experiment
 import ./histogram { Histogram }
 import ./logbook
@@ -14,7 +15,8 @@ table timing_label(timing: Timing) -> Str {
 }
 
 pub view Results() {
-  live target = workbench.challenge.target
+  live batch = experiment.batch
+  live target = @batch.challenge.target
 
   <section aria-label="Results">
     <header>
@@ -22,21 +24,21 @@ pub view Results() {
       <dl class="timings">
         for timing in Timing.all {
           <div>
-            <dt>{timing_label(timing)}</dt><dd>{experiment.tally.count(@target, timing)}</dd>
+            <dt>{timing_label(timing)}</dt><dd>{@batch.tally.count(@target, timing)}</dd>
           </div>
         }
       </dl>
     </header>
     <Histogram
-      tally={experiment.tally}
+      tally={@batch.tally}
       target={@target}
       odds={workbench.odds}
       rival={logbook.rival}
       rival_name={logbook.rival_name}
     />
-    <div class="verdict" role="status" class.passed={experiment.has_passed}>
+    <div class="verdict" role="status" class.passed={@batch.has_passed()}>
       match experiment.phase {
-        :finished => <Verdict/>
+        :finished => <Verdict batch={@batch}/>
         :trials => <p class="muted">"Running {trial_count} quick trials…"</p>
         :playing | :paused => <p class="muted">
           "One run proves little. {trial_count} quick trials follow this one."
@@ -49,28 +51,25 @@ pub view Results() {
   </section>
 }
 
-view Verdict() {
-  live condition = workbench.challenge.condition
-  live target = workbench.challenge.target
+view Verdict(batch: Batch) {
+  live condition = batch.challenge.condition
+  live target = batch.challenge.target
 
-  <strong class="score">
-    {wording.share_of_trials(experiment.tally.count(@target, :on_time))}
-  </strong>
+  <strong class="score">{wording.share_of_trials(batch.on_time())}</strong>
   <p>
     <strong class="outcome">
-      if experiment.has_passed {
+      if batch.has_passed() {
         if progress.is_complete { "Passed. You've rung all six bells!" } else { "Passed." }
-      } else if not @condition.is_met_by(workbench.design)
-          and wording.rule(@condition) is some(rule) {
+      } else if not @condition.is_met_by(batch.design) and wording.rule(@condition) is some(rule) {
         "This doesn't count. {rule}"
       } else {
         "Not yet: it needs {@target.percent}% on time."
       }
     </strong>
-    if experiment.has_passed and workbench.challenge.next() is some(next) {
+    if batch.has_passed() and batch.challenge.next() is some(next) {
       <button class="link" on.click={workbench.choose(next)}>"Next challenge"</button>
     }
-    <span class="spread">{wording.spread(experiment.tally)}</span>
+    <span class="spread">{wording.spread(batch.tally)}</span>
     <span class="long-run">
       "In the long run, {wording.chance(workbench.odds.on_time(@target))} are on time."
     </span>
