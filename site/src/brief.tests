@@ -24,7 +24,7 @@ test "a design that keeps time but breaks the condition doesn't pass" {
   expect text_of(tab, ".condition") == "Not met: Use at most 3 trays."
   run_trials(tab)
   expect text_of(tab, ".outcome") == "This doesn't count. Use at most 3 trays."
-  expect tab.count(css(".medal")) == 0
+  expect tab.count(css(".medal")) == 0 and text_of(tab, ".badge") == "Not passed"
   tab.click("Remove tray A")
   expect text_of(tab, ".condition") == "Met: Use at most 3 trays."
 }

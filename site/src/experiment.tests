@@ -1,5 +1,5 @@
-import test_tabs { BrowserTab, becomes_true, css, role, wait }
-import ./steps { open_design }
+import test_tabs { BrowserTab, becomes_true, css, open_tab, role, wait }
+import ./steps { open_design, run_trials, text_of }
 
 with test_tabs
 
@@ -87,4 +87,76 @@ test "the dice that show a six are just those that have retired" {
   for _ in 0..2 { tab.click("One shake") }
   wait(2s)
   expect counts(tab)[1] > 0 and tab.count(css("#dice [data-face='6']")) == counts(tab)[1]
+}
+
+fn run_half_the_trials(tab: BrowserTab) {
+  tab.click("Skip to trials")
+  wait(1s)
+  expect tab.count(css(".bar")) > 0 and tab.count(css(".score")) == 0
+}
+
+test "Undo, Redo and Restore abandon the trials, and the next test is all of the new design" {
+  set_time_limit(120s)
+  (button, chutes, timings) = each(
+    ("Undo", "A: 123456→pan", "500 | 0 | 0"),
+    ("Redo", "A: none", "0 | 0 | 500"),
+    ("Restore test 1", "A: 123456→B · B: 123456→pan", "500 | 0 | 0"),
+  )
+
+  // The design on trial would pass, and each button leads to a different one that can't.
+  tab = open_design("BBBBBB-PPPPPP-9")
+  run_trials(tab)
+  tab.click("Remove tray A")
+  tab.visit("/?design=AAAAAB-BBBBBP-97")
+  tab.set_frame_rate(4)
+  tab.click(role(:tab, "B"))
+  tab.click("Remove tray B")
+  tab.click("Undo")
+
+  run_half_the_trials(tab)
+  tab.click(button)
+  wait(5s)
+  expect text_of(tab, ".timings dd") == "0 | 0 | 0" and timer(tab) == "Shake 0"
+  expect tab.count(css(".score, .medal")) == 0 and tab.count(css(".chutes")) == 1
+
+  run_trials(tab)
+  expect text_of(tab, ".timings dd") == timings and tab.count(css(".bar")) == 1
+  expect text_of(tab, "td").starts_with("Test 2 | About thirty | {chutes} | ")
+  expect text_of(tab, ".badge") == "Not passed | Not passed" and tab.count(css(".medal")) == 0
+}
+
+test "Undo, Redo and Restore leave the trials alone if they have nothing to change" {
+  tab = open_design("PPPPPP-1")
+  run_trials(tab)
+  run_half_the_trials(tab)
+  tab.press("ctrl+z")
+  tab.press("ctrl+shift+z")
+  tab.click("Restore test 1")
+  wait(5s)
+  expect text_of(tab, ".timings dd") == "500 | 0 | 0" and tab.count(css(".chutes")) == 2
+}
+
+test "Undo after a pass takes down the verdict, and keeps the medal and the row" {
+  tab = open_design("AAAAAB-BBBBBP-5")
+  tab.type("Dice in the pan", "97")
+  run_trials(tab)
+  row = text_of(tab, "td")
+  expect tab.count(css(".verdict.passed")) == 1 and row.contains(" | 97 | ")
+  tab.click("Undo")
+  expect tab.count(css(".score, .verdict.passed")) == 0
+  expect text_of(tab, "td") == row and tab.count(css(".medal")) == 1
+}
+
+test "another tab's design and challenge don't get into this one's medal or row" {
+  tab = open_design("AAAAAB-BBBBBC-CCCCCP-89")
+  tab.click("Three trays")
+  other = open_tab("/")
+  run_half_the_trials(tab)
+  other.click("Clockwork")
+  other.click("Add a tray")
+  expect becomes_true(5s, () => text_of(tab, ".outcome") == "Passed.")
+  expect text_of(tab, "[role=tab]:has(.medal)") == "Three trays"
+  score = text_of(tab, ".score")
+  expect text_of(tab, "td")
+    .starts_with("Test 1 | Three trays | A: 6→B · B: 6→C · C: 6→pan | 89 | {score} | Passed")
 }
