@@ -1,18 +1,45 @@
-import test_tabs { css, open_tab, role }
-import ./steps { faces_on, open_design }
+import test_tabs { BrowserTab, css, open_tab, role }
+import ./steps { faces_on, open_design, run_trials }
 
 with test_tabs
+
+// Just these trays have a flag that can be read and that stands on their shelf, and a marked tab.
+fn expect_flags(tab: BrowserTab, letters: List<Text>) {
+  expect tab.texts(css(".flag")) == List<Text>.filled(letters.size, "No way to the bell")
+  expect tab.is_visible(css(".flag text")) == not letters.is_empty()
+  expect tab.texts(css("[role=tab] .flagged")) == letters
+  if letters.is_empty() { return }
+
+  (flags, names) = (tab.bounding_boxes(css(".flag")), tab.texts(css("#board .name")))
+  var flagged = List<Text>()
+  for level, shelf in tab.bounding_boxes(css(".shelf")) {
+    if flags.any(flag => flag.overlaps(shelf)) { flagged.push(names[level]) }
+  }
+
+  expect flagged == letters
+}
+
+test "each dead end of a full machine is flagged before the run, and after it" {
+  // B is a trap, D and E are a loop, F and G climb to the pan by way of A, and H is unused.
+  tab = open_design("AAAABP-BBBBBB-CCCCCP-DDDDDE-EEEEED-FFFFFA-GGGGGF-HHHHHH-5")
+  expect_flags(tab, ["B", "D", "E", "H"])
+  expect tab.has_text(css(".alert"), "The bell can't be reached from trays B, D, E and H.")
+  run_trials(tab)
+  expect_flags(tab, ["B", "D", "E", "H"])
+}
 
 test "a new tray is flagged until it has a way to the bell" {
   tab = open_tab("/")
   tab.click("Add a tray")
   expect tab.texts(css(".dead-end .name")) == ["B"]
+  expect_flags(tab, ["B"])
   expect tab.is_visible("The bell can't be reached from tray B. Any die that lands there is lost.")
   expect tab.has_text(css(".supply"), "No chute leads here yet.")
 
   tab.click(role(:tab, "A"))
   tab.click("6 to tray B")
   expect tab.texts(css(".dead-end .name")) == ["A", "B"]
+  expect_flags(tab, ["A", "B"])
   expect tab.has_text(
     css(".alert"),
     "from trays A and B. The dice start in A, so it will never ring.",
@@ -23,6 +50,7 @@ test "a new tray is flagged until it has a way to the bell" {
   tab.click("2 to the pan")
   tab.click("5 to the pan")
   expect tab.count(css(".dead-end")) == 0 and tab.count(css(".alert")) == 0
+  expect_flags(tab, [])
   expect faces_on(tab, "AB") == [6] and faces_on(tab, "BP") == [2, 5] and faces_on(tab, "AP") == []
 }
 
@@ -42,7 +70,9 @@ test "removing the middle of a chain flags what it cuts off, and can be undone" 
   expect tab.texts(css(".dead-end .name")) == ["A"] and faces_on(tab, "BP") == [5, 6]
   tab.click("Undo")
   expect faces_on(tab, "BC") == [6] and tab.is_checked("6 to tray C") and tab.is_disabled("Undo")
+  expect_flags(tab, [])
   tab.click("Redo")
+  expect_flags(tab, ["A"])
   expect tab.count(css(".tray")) == 2 and tab.is_disabled("Redo")
 }
 

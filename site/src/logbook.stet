@@ -56,7 +56,7 @@ pub fn record(batch: Batch) {
 }
 
 fn entry_for(batch: Batch, number: Int) -> Entry {
-  claim result.challenge == batch.challenge and result.design == notation.write(batch.design)
+  claim result.challenge == batch.challenge and notation.describes(result.design, batch.design)
   claim result.on_time == batch.tally.inside(result.challenge.target)
   claim result.is_passed == result.challenge.accepts(batch.design, batch.tally)
 
@@ -70,6 +70,18 @@ fn entry_for(batch: Batch, number: Int) -> Entry {
 }
 
 fn row_for(entry: Entry) -> Row? {
+  claim every design: Design {
+    if notation.describes(entry.design, design) {
+      result is some(row) and row.design == entry.design and row.quota == design.quota
+    }
+  }
+
+  claim if result is some(row) {
+    row.challenge == entry.challenge.title
+      and row.on_time == entry.on_time
+      and row.is_passed == entry.is_passed
+  }
+
   design = try notation.parse(entry.design)
   Row {
     number: entry.number,

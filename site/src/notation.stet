@@ -4,7 +4,31 @@ import ./design { Design, Exits, Place, Quota }
 
 const tray_letters = "ABCDEFGH"
 
+// The notation, as the claims of `write` and `parse` both understand it. Together they say that a
+// design reads back as it was written.
+spec fn code(place: Place) -> Int {
+  match place {
+    :tray(tray) => Int('A') + tray
+    :pan => Int('P')
+  }
+}
+
+spec fn spells(word: [u8], exits: Exits) -> Bool {
+  word.size == 6
+    and every side in 0..6 { exits[side].is_within(8) and word[side] == code(exits[side]) }
+}
+
+pub spec fn describes(text: [u8], design: Design) -> Bool {
+  (words, number) = text.cut_last('-')
+  number is some(digits)
+    and parsed_int(digits) == design.quota
+    and words.parts('-').size == design.trays.size
+    and every tray, exits in design.trays { spells(words.parts('-')[tray], exits) }
+}
+
 pub fn letter(place: Place) -> Text {
+  claim result.size == 1 and result[0] == code(place)
+
   match place {
     :tray(tray) => tray_letters[tray..tray + 1]
     :pan => "P"
@@ -12,16 +36,41 @@ pub fn letter(place: Place) -> Text {
 }
 
 pub fn write(design: Design) -> Text {
-  trays = design.trays.map(exits => exits.map(letter).join(""))
+  claim describes(result, design)
+
+  trays = design.trays.map(write_exits)
+  prove every tray, exits in design.trays { spells(trays[tray], exits) }
+  prove every word in trays { not word.has('-') }
+  prove trays.join("-").parts('-').size == trays.size
+  prove every tray, word in trays { trays.join("-").parts('-')[tray] == word.bytes }
   "{trays.join("-")}-{design.quota}"
+}
+
+fn write_exits(exits: Exits) -> Text {
+  claim spells(result, exits)
+
+  exits.map(letter).join("")
 }
 
 // The text may come from anywhere, so this returns none for anything that isn't a design.
 pub fn parse(text: Str) -> Design? {
+  claim every design: Design {
+    if describes(text, design) { result == design }
+  }
+
   (words, number) = text.cut_last('-')
   quota = try Quota.of(try (try number).to_int())
   var trays = List<Exits>()
-  for word in words.split('-') { trays.push(try parse_exits(word)) }
+  for word in words.split('-') {
+    invariant trays.size <= words.parts('-').size
+      and _rest.remaining() == words.parts('-')[trays.size..]
+    invariant every design: Design {
+      if describes(text, design) { trays == design.trays[..trays.size] }
+    }
+
+    trays.push(try parse_exits(word))
+  }
+
   Design.of(trays, quota)
 }
 
@@ -29,6 +78,10 @@ pub fn parse(text: Str) -> Design? {
 pub fn literal(text: Str) -> Design { parse(text) else panic("not a design") }
 
 fn parse_exits(word: Str) -> Exits? {
+  claim every meant: Exits {
+    if spells(word, meant) { result == meant }
+  }
+
   if word.size != 6 { return none }
   var exits = [Place.pan; 6]
   for side in 0..6 {

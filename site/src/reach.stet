@@ -19,6 +19,10 @@ pub fn dead_ends(design: Design) -> List<Size> {
     result.has(tray) == not can_reach_bell(design, :tray(tray))
   }
 
+  // The warning names whatever is listed, so that has to be real trays, each once, from the top.
+  claim every tray in result { tray < design.trays.size }
+  claim every at in 1..result.size { result[at - 1] < result[at] }
+
   // This works backward from the pan, adding any tray with a chute to a place that's been found.
   var found: List<Place> = [:pan]
   prove arrives(design, :pan, Luck { rolls: [] }.rolls)
