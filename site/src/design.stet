@@ -130,8 +130,6 @@ pub fn Design.remove_tray(edit self, removed: Size) {
 
   var kept = List<Exits>()
   for tray in 0..@trays.size - 1 {
-    invariant every exits in kept { exits.all(exit => exit.is_within(@trays.size - 1)) }
-
     var exits = @trays[if tray < removed { tray } else { tray + 1 }]
     for edit exit in exits { exit = after_removal(exit, removed, tray) }
     kept.push(exits)

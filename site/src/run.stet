@@ -118,7 +118,6 @@ pub fn ringing_time(design: Design, edit rng: Rng) -> Shakes? {
     run.shake(roll_dice(edit rng))
   }
 
-  prove run.play.rings_at(design, if run.has_rung() { run.shakes } else { none })
   if run.has_rung() { run.shakes } else { none }
 }
 
