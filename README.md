@@ -26,23 +26,36 @@ There are six challenges, each with a hint. The logbook keeps your last 30 tests
 
 ## What's proved
 
-These hold for every design and every roll.
+These hold for every design and every roll, of the calls that return. No proof says what a view draws.
 
-- **No chute leads nowhere,** after any edit. Sending one face somewhere changes no other face (design.stet).
-- **A run always has a hundred dice,** each in one of its trays or in the pan (run.stet).
-- **No die moves twice.** After a shake, each is where its face leads from the tray in which it began, and those in the pan are still there. The visible run and the trials use this same shake (run.stet).
+- **No chute leads nowhere, and an edit changes only what it's for.** Sending one face somewhere, or adding a tray, changes no other face and not the pan's count. Setting the count changes no face. After a tray is removed, the faces that led to it stay, every other leads where it did, and the count is the same. Which edit a control makes, and Undo and Redo, are only tested (design.stet).
+- **A run always has a hundred dice,** each in one of its trays or in the pan. They start in tray A (run.stet).
+- **No die moves twice.** After a shake, each is where its face leads from the tray in which it began, and those in the pan are still there (run.stet).
+- **In the visible run, each die moves once, by the face that it then shows.** A die in the pan keeps its face. Where it sits in its heap, and showing each shake in its turn, are only tested (scene.stet).
+- **A trial's time is the first shake that fills the pan,** by the rolls that the trial made. It's silent only if the pan still isn't full after shake 60. That the rolls are fair is only tested (run.stet).
 - **A tray is listed as a dead end exactly when no sequence of rolls,** of any length, takes a die from it to the pan. Drawing the flags from that list is only tested (reach.stet).
-- **A batch of ringing times is good enough exactly when** all 500 are in and the required share are inside the window. Each shake's count in the histogram is the number of those times that equal it. Collecting the times, checking a challenge's extra condition and drawing the bars are only tested (tally.stet).
+- **A design passes exactly when** it meets the challenge's condition, all 500 trials are in, and the required share are inside the window. Nothing passes unless most of its trials rang on shakes 20 to 40. Beyond that, the proof takes each window, share and condition from the table of challenges, whose entries are only tested (challenge.stet).
+- **Each shake's count in the histogram** is the number of trials that rang on it. Drawing the bars, and telling early from late, are only tested (tally.stet).
+- **Trials stay with their design and challenge.** Each trial adds one time to a batch, from one run of that batch's design. None carries over to another design or challenge, and a batch is judged by its own. That the verdict on the page shows the current batch is only tested (batch.stet).
+- **Whatever is pressed, a medal is only given for a batch that passed that very challenge,** and only a batch of 500 is logged. That an earned medal is given, and that a test is logged just once, are only tested (app.stet).
+- **The logbook row that's made from a batch** has its design, challenge, score and result. Saving the rows, and putting their chutes into words, are only tested (logbook.stet).
+- **A design's text reads back as that design.** Carrying it through a link or the browser's storage is only tested (notation.stet).
 
 ## What's only tested
 
-- That the bell rings on the right shake, and that the dice are fair.
+Besides what's named above:
+
 - The exact odds, against the formula for one tray, and against trials of chains, loops and dead ends.
 - That each challenge has a solution whose exact odds beat its mark by four points.
-- That removing a tray keeps the other chutes, and that a design survives a link or a save.
-- What the page shows and does. Page tests read back the dice, flags, bars, curves, scores and logbook, and interrupt drags, runs and trials.
+- That changing the design or the challenge abandons the test, and that the verdict is up just when all 500 trials are in. The `tested claim`s in experiment.stet check these after every event of every page test.
+- What the page shows and does. Page tests read back the dice, flags, marks on the trays' tabs, bars, curves, scores and logbook. They interrupt drags and runs, and interrupt trials by an edit, another challenge, Undo, Redo, Restore and a second tab.
 
-No test listens to the sound.
+No test listens to the sound, or sees a color or an outline: a tab's mark is read by its class.
+
+## What's checked as the page runs
+
+- An edit has to name trays that exist and leave from one to eight, a finished run can't be shaken, and a full batch takes no more trials. A handler that tried would stop there, and its changes would be undone.
+- A design from a link or a save is refused unless it's a whole machine. Saved medals and scores are believed.
 
 ## The code
 
@@ -50,7 +63,7 @@ It's all in site/src.
 
 | | |
 |-|-|
-| Rules | design, run, reach, tally, challenge, odds, notation |
+| Rules | design, run, reach, tally, challenge, batch, odds, notation |
 | Geometry and words | layout, chutes, scene, wording |
 | State | workbench, experiment, progress |
 | Views | app, brief, editor, board, cabinet, die, controls, results, histogram, filling, chart, guide |
