@@ -23,6 +23,8 @@ There are six challenges, each with a hint. The logbook keeps your last 30 tests
 - A design passes by the share of its 500 trials that ring inside the window, both ends included. Four challenges add a condition on the design. The exact odds are shown but decide nothing, so a borderline design can pass by luck.
 - Any tray from which the bell can't be reached is flagged as soon as that's so. The design can still be run, since throwing dice away is a fair thing to try.
 - Changing the design or the challenge abandons the test that's under way.
+- A tab in which you've changed something keeps its own design and challenge through a reload. Any other opens on the latest that were saved.
+- A design is set aside when a link, an example, Restore, another tab or a later visit saves over it. Once the page has been opened again, Undo goes back through the last 100 of those.
 
 ## What's proved
 
@@ -65,7 +67,7 @@ It's all in site/src.
 |-|-|
 | Rules | design, run, reach, tally, challenge, batch, odds, notation |
 | Geometry and words | layout, chutes, scene, wording |
-| State | workbench, experiment, progress |
+| State | workbench, saving, experiment, progress |
 | Views | app, brief, editor, board, cabinet, die, controls, results, histogram, filling, chart, guide |
 | Features that have both | dragging, logbook, sharing, sound, keys |
 

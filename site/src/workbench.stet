@@ -1,24 +1,18 @@
 // The design that's being worked on, and every way to change it.
-import storage
-import extra/undo { History }
 import ./challenge { Challenge }
 import ./chutes { lay_chutes }
 import ./design { Design, Face, Place, Quota, max_trays }
 import ./dragging
 import ./experiment
 import ./layout { Layout }
-import ./notation
 import ./odds { Odds }
 import ./reach
+import ./saving
 
-// These are only read as the page opens, so each tab can work on a design of its own.
-live saved_design = storage.slot<Text>("design", "")
-live saved_challenge = storage.slot("challenge", Challenge.about_thirty)
-
-pub var design = notation.parse(@saved_design.value) else Design()
-pub var challenge = @saved_challenge.value
+pub var design = saving.opening_design()
+pub var challenge = saving.opening_challenge()
 pub var selected_tray: Size = 0
-var history = History<Design>.new()
+var history = saving.opening_history()
 
 // Whether the latest edit changed only the quota. A slider makes dozens of those, and Undo takes
 // them back together.
@@ -36,7 +30,7 @@ pub live can_redo = @history.can_redo()
 pub fn choose(chosen: Challenge) {
   if chosen == @challenge { return }
   @challenge = chosen
-  @saved_challenge.set(chosen)
+  saving.save(@design, @challenge)
   experiment.reset()
 }
 
@@ -47,6 +41,7 @@ pub fn connect(tray: Size, face: Face, to: Place) { change(it => it.connect(tray
 pub fn set_quota(quota: Quota) { change(it => it.set_quota(quota)) }
 
 pub fn load(other: Design) {
+  saving.set_aside(@design)
   @is_tuning = false
   change(it => it = other)
   @is_tuning = false
@@ -85,7 +80,7 @@ fn change(make_change: fn(edit Design)) {
 fn after_change() {
   @is_tuning = false
   @selected_tray = min(@selected_tray, @design.trays.size - 1)
-  @saved_design.set(notation.write(@design))
+  saving.save(@design, @challenge)
   dragging.cancel()
   experiment.reset()
 }

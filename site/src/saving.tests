@@ -1,3 +1,4 @@
+import random
 import test_tabs { BrowserTab, open_tab }
 import ./steps { open_design, text_of }
 
@@ -23,7 +24,6 @@ test "a reload keeps a tab's own design and challenge, whatever another tab has 
 }
 
 type Step = tune | follow_link | pick_example | reload | reload_and_undo | reopen
-type Turns = List<(Bool, Step)> where it.size <= 8
 
 // The designs below are told apart by their pans.
 fn pan_of(tab: BrowserTab) -> Text { text_of(tab, ".quota-field strong") }
@@ -40,12 +40,16 @@ fn pans_within_reach() -> List<Text> {
   pans
 }
 
-test "in two tabs, every design that wasn't edited away is there on the next visit" (turns: Turns) {
-  set_time_limit(120s)
+test "in two tabs, every design that wasn't edited away is there on the next visit" {
+  set_time_limit(240s)
   var tabs = [open_design("AAAAAP-7"), open_tab("/")]
   var seen = List<Text>(), edited_away = List<Text>()
-  for turn, (is_second, step) in turns {
-    edit tab = tabs[if is_second { 1 } else { 0 }]
+
+  // A visit takes seconds, so there are only a few, each with every step twice in a drawn order.
+  var rng = random.new(each(0..5)), steps = Step.all[..] + Step.all
+  rng.shuffle(edit steps)
+  for turn, step in steps {
+    edit tab = tabs[rng.below(2)]
     seen.push(pan_of(tab))
     if step == :tune { edited_away.push(pan_of(tab)) }
     match step {
@@ -74,4 +78,21 @@ test "in two tabs, every design that wasn't edited away is there on the next vis
 
   found = pans_within_reach()
   expect seen.filter(pan => not edited_away.has(pan) and not found.has(pan)) == []
+}
+
+test "a tab that slept through another's save still sets that design aside" {
+  tab = open_design("AAAAAP-7")
+  tab.click("One die more")
+  tab.store(:local, "design", `"PPPPPP-50"`, is_heard: false)
+  tab.click("One die more")
+  expect pans_within_reach() == ["9 dice", "50 dice", "7 dice"]
+}
+
+test "only the oldest design is dropped, when more than a hundred have been set aside" {
+  tab = open_design("AAAAAP-7")
+  full = List.filled_by(100, index => "PPPPPP-{index + 1}")
+  tab.store(:local, "earlier", json.encode(Earlier { designs: full }))
+  tab.click("One die more")
+  tab.click("One die more")
+  expect tab.stored(:local, "earlier") == json.encode(Earlier { designs: full[1..] + ["AAAAAP-7"] })
 }
