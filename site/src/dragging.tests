@@ -53,3 +53,13 @@ test "a finger can drag a face too, unless the touch is canceled" {
   if is_canceled { tab.cancel_touch() } else { tab.finger_up() }
   expect faces_on(tab, "AP").has(5) != is_canceled and tab.count(css(".held")) == 0
 }
+
+test "a click that slips off a face's corner doesn't close its chute" {
+  tab = open_design("AAAAPP-50")
+  size = tab.bounding_box(css(five_of_a)).width
+  tab.point_at(css(five_of_a), size - 2.0, size - 2.0)
+  tab.pointer_down()
+  tab.point_at(css(five_of_a), size + 2.0, size + 2.0)
+  tab.pointer_up()
+  expect faces_on(tab, "AP") == [5, 6]
+}
