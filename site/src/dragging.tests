@@ -63,3 +63,22 @@ test "a click that slips off a face's corner doesn't close its chute" {
   tab.pointer_up()
   expect faces_on(tab, "AP") == [5, 6]
 }
+
+test "wherever a face is pressed, a slip in any direction changes nothing" {
+  set_time_limit(120s)
+  tab = open_design("AAAAPP-50")
+  size = tab.bounding_box(css(five_of_a)).width
+  ways = [-1.0, 0.0, 1.0].flat_map(x => [-1.0, 0.0, 1.0].map(y => Point { x, y } * size))
+  for way in ways {
+    pressed = Point { x: size, y: size } * 0.5 + way * 0.35
+
+    // It slips by half a face each way, or right across the face.
+    for slip in ways.map(other => other * 0.5) + [way * -0.8] {
+      tab.point_at(css(five_of_a), pressed.x, pressed.y)
+      tab.pointer_down()
+      tab.point_at(css(five_of_a), pressed.x + slip.x, pressed.y + slip.y)
+      tab.pointer_up()
+      expect tab.is_disabled("Undo")
+    }
+  }
+}
