@@ -4,8 +4,9 @@ import ./die { Die, tint }
 import ./layout { Point, board_width }
 import ./workbench
 
-// Anything shorter is a click, which shouldn't count as dropping a face on its own tray.
-const shortest_drag = 16.0
+// Anything shorter is a click, which shouldn't count as dropping a face on its own tray. It's
+// measured from the face's middle, so a press on a corner has used up 14 of it.
+const shortest_drag = 30.0
 
 data Grip { pointer: Int, tray: Size, face: Face, start: Point, at: Point }
 

@@ -82,3 +82,13 @@ test "wherever a face is pressed, a slip in any direction changes nothing" {
     }
   }
 }
+
+test "the shortest drag to another tray, in the most crowded machine, lays a chute" {
+  tab = open_design("AAAAAP-".repeat(8) + "50")
+  (face, shelf) = (tab.bounding_box(css(five_of_a)), tab.bounding_box(css(".tint-2 > .shelf")))
+  tab.point_at(css(five_of_a), 5.0, face.height - 2.0)
+  tab.pointer_down()
+  tab.point_at(css(five_of_a), 5.0, shelf.y - face.y + 2.0)
+  tab.pointer_up()
+  expect faces_on(tab, "AB") == [5]
+}
