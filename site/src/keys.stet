@@ -17,11 +17,12 @@ live commands = [
   Command { id: Action.let_go, label: "Cancel a drag", keys: "escape" },
 ]
 
+// A held key goes on shaking, undoing or redoing, but never pauses a run or begins another.
 pub fn press(event: KeyEvent) {
   match @listener.press(event, @commands) else return {
-    :play => experiment.play_or_pause()
-    :shake => experiment.shake_once()
-    :skip => experiment.skip_ahead()
+    :play => if not event.repeat { experiment.play_or_pause() }
+    :shake => if not event.repeat or experiment.phase == :paused { experiment.shake_once() }
+    :skip => if not event.repeat { experiment.skip_ahead() }
     :undo => workbench.undo()
     :redo => workbench.redo()
     :let_go => dragging.cancel()
