@@ -1,4 +1,4 @@
-import test_tabs { css, open_tab, role, wait }
+import test_tabs { BrowserTab, css, open_tab, role, wait }
 import ./steps { faces_on, open_design, run_trials, text_of }
 
 with test_tabs
@@ -41,7 +41,8 @@ test "two tabs that test at the same time keep their own designs, and share the 
   expect faces_on(first, "AP").size == 6 and faces_on(second, "AP").size == 5
 }
 
-test "a full logbook drops its oldest test, and any comparison with it" {
+// Opens the page on a full logbook, and compares with its oldest test.
+fn compare_with_oldest() -> BrowserTab {
   tab = open_design("PPPPPP-1")
   full = List.filled_by(30, index => Entry {
     number: 30 - index,
@@ -54,8 +55,20 @@ test "a full logbook drops its oldest test, and any comparison with it" {
   tab.store(:local, "logbook", json.encode(full))
   tab.click(role(:button, "Test"))
   tab.click("Compare with test 1")
+  expect text_of(tab, ".key-rival") == "Odds of test 1"
+  tab
+}
+
+test "a full logbook drops its oldest test, and any comparison with it" {
+  tab = compare_with_oldest()
   run_trials(tab)
   kept = json.decode<List<Entry>>(tab.stored(:local, "logbook") else "")
   expect kept.size == 30 and kept[0].number == 31 and kept[29].number == 2
+  expect text_of(tab, ".key-rival") == "One tray of sixes"
+}
+
+test "a comparison ends when another tab's test pushes its row out" {
+  tab = compare_with_oldest()
+  run_trials(open_design("PPPPPP-2"))
   expect text_of(tab, ".key-rival") == "One tray of sixes"
 }
