@@ -37,6 +37,9 @@ live rows = @entries.value.filter_map(row_for)
 // The histogram compares the trials with this test's design, or else with the classic tray.
 var compared: Row? = none
 
+// Its row has the button that ends a comparison.
+tested claim if @compared is some(row) { @rows.has(row) }
+
 pub live rival = Odds(if @compared is some(row) { notation.literal(row.design) } else { Design() })
 
 pub live rival_name = if @compared is some(row) {
