@@ -35,7 +35,8 @@ live entries = storage.slot<List<Entry>>("logbook", [])
 live rows = @entries.value.filter_map(row_for)
 
 // The histogram compares the trials with this test's design, or else with the classic tray.
-var compared: Row? = none
+live compared: Row? = @rows.first_where(row => @picked == row)
+var picked: Row? = none
 
 // Its row has the button that ends a comparison.
 tested claim if @compared is some(row) { @rows.has(row) }
@@ -53,9 +54,6 @@ pub fn record(batch: Batch) {
     it.insert(0, entry_for(batch, (it.first()?.number else 0) + 1))
     it.truncate(max_entries)
   })
-
-  // Once its row has gone, there would be no button to end the comparison.
-  if @compared is some(row) and not @rows.has(row) { @compared = none }
 }
 
 fn entry_for(batch: Batch, number: Int) -> Entry {
@@ -98,7 +96,7 @@ fn row_for(entry: Entry) -> Row? {
 }
 
 fn toggle_comparison(row: Row) {
-  @compared = if @compared == row { none } else { row }
+  @picked = if @compared == row { none } else { row }
   Window.scroll_into_view("histogram")
 }
 
