@@ -72,3 +72,18 @@ test "a comparison ends when another tab's test pushes its row out" {
   run_trials(open_design("PPPPPP-2"))
   expect text_of(tab, ".key-rival") == "One tray of sixes"
 }
+
+test "a saved test with the largest number doesn't stop the next from finishing" {
+  tab = open_design("AAAAAB-BBBBBP-97")
+  last = Entry {
+    number: Int.max_value(),
+    challenge: :clockwork,
+    design: "AAAAAP-5",
+    on_time: 0,
+    is_passed: false,
+  }
+
+  tab.store(:local, "logbook", json.encode<List<Entry>>([last]))
+  run_trials(tab)
+  expect text_of(tab, "td").starts_with("Test 1 | About thirty") and tab.count(css(".medal")) == 1
+}
