@@ -51,7 +51,9 @@ pub live rival_name = if @compared is some(row) {
 
 pub fn record(batch: Batch) {
   @entries.change(it => {
-    it.insert(0, entry_for(batch, (it.first()?.number else 0) + 1))
+    // A save may hold any number, and the count starts over after the largest.
+    number = (it.first()?.number else 0).checked_add(1) else 1
+    it.insert(0, entry_for(batch, number))
     it.truncate(max_entries)
   })
 }
