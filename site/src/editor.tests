@@ -117,3 +117,8 @@ test "each of a tray's faces has the color of the place that it goes to" {
   expect tab.attribute(css(".tray.tint-1 .exit.tint-0 .die"), "data-face") == "4"
   expect tab.count(css(".tray.tint-1 .exit.stays")) == 4
 }
+
+test "a screen reader hears the flag on a dead end's tab" {
+  tab = open_design("AAAAAP-BBBBBB-50")
+  expect tab.name_of(css("[role=tab]:has(.flagged)")) == "B (no way to the bell)"
+}
