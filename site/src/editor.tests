@@ -3,11 +3,17 @@ import ./steps { faces_on, open_design, run_trials }
 
 with test_tabs
 
-// Just these trays have a flag that can be read and that stands on their shelf, and a marked tab.
+// Just these trays have a flag that can be read and that stands on their shelf, and a tab that
+// says so to the eye and to the ear.
 fn expect_flags(tab: BrowserTab, letters: List<Text>) {
   expect tab.texts(css(".flag")) == List<Text>.filled(letters.size, "No way to the bell")
   expect tab.is_visible(css(".flag text")) == not letters.is_empty()
   expect tab.texts(css("[role=tab] .flagged")) == letters
+  for index, name in tab.texts(css(".token")) {
+    expect tab.name_of(css("[role=tab]:has(.tint-{index + 1})"))
+      == if letters.has(name) { "{name} (no way to the bell)" } else { name }
+  }
+
   if letters.is_empty() { return }
 
   (flags, names) = (tab.bounding_boxes(css(".flag")), tab.texts(css("#board .name")))
