@@ -90,9 +90,11 @@ view TrayTabs() {
     on.select={workbench.select(value)}
   >
     view label(tray) {
-      <span class="token tint-{tint(:tray(tray))}" class.flagged={workbench.dead_ends.has(tray)}>
+      is_dead_end = workbench.dead_ends.has(tray)
+      <span class="token tint-{tint(:tray(tray))}" class.flagged={is_dead_end}>
         {letter(:tray(tray))}
       </span>
+      if is_dead_end { <span class="sr-only">" (no way to the bell)"</span> }
     }
   </tabs.Tabs>
 }

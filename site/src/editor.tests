@@ -51,7 +51,7 @@ test "a new tray is flagged until it has a way to the bell" {
     "from trays A and B. The dice start in A, so it will never ring.",
   )
 
-  tab.click(role(:tab, "B"))
+  tab.click(role(:tab, "B (no way to the bell)"))
   expect tab.has_text(css(".supply"), "Fed by tray A.") and tab.is_checked("6 stays")
   tab.click("2 to the pan")
   tab.click("5 to the pan")
