@@ -29,3 +29,9 @@ test "a trickle and a pan that doesn't fill are each explained" {
   tab.click("6 stays")
   expect text_of(tab, ".crossing").starts_with("The pan usually isn't full after 60 shakes.")
 }
+
+test "a pan that asks for one die isn't told to ask for fewer" {
+  tab = open_design("AAAAAB-AAAAAC-AAAAAD-AAAAAE-AAAAAF-AAAAAP-1")
+  expect text_of(tab, ".crossing")
+    == "The pan usually isn't full after 60 shakes. Send more faces onward."
+}
