@@ -1,4 +1,6 @@
+import ./challenge { Challenge }
 import ./run { Shakes }
+import ./samples { Sketch }
 
 test "the middle 90% leaves out a twentieth of the trials at each end" {
   // Ten trials ring on each shake from 1 to 50.
@@ -8,4 +10,21 @@ test "the middle 90% leaves out a twentieth of the trials at each end" {
 
 test "a chance is never rounded to a certainty" {
   expect [0.0004, 0.5, 0.9996].map(chance) == ["under 0.1%", "50.0%", "over 99.9%"]
+}
+
+test "fewer dice are advised just when the challenge allows a count that would ring" (
+  sketch: Sketch,
+  challenge: Challenge,
+) {
+  var design = sketch.build(), would_help = false
+  odds = Odds(design)
+  if odds.typical_time() is none {
+    for quota in 1..sketch.quota {
+      design.set_quota(quota)
+      if challenge.condition is :quota(fixed) and quota != fixed { continue }
+      would_help = would_help or Odds(design).typical_time() is not none
+    }
+  }
+
+  expect crossing(odds).contains("fewer dice") == would_help
 }
