@@ -33,7 +33,7 @@ pub view Filling() {
       <li class="key-average">"Average"</li>
       <li class="key-band">"9 runs in 10"</li>
     </ul>
-    <p class="crossing">{wording.crossing(workbench.odds)}</p>
+    <p class="crossing">{wording.crossing(workbench.odds, workbench.challenge.condition)}</p>
   </section>
 }
 

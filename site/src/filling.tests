@@ -35,3 +35,10 @@ test "a pan that asks for one die isn't told to ask for fewer" {
   expect text_of(tab, ".crossing")
     == "The pan usually isn't full after 60 shakes. Send more faces onward."
 }
+
+test "a machine that loses half its dice is told to ask for fewer, unless the challenge needs all" {
+  tab = open_design("BBBPPP-BBBBBB-100")
+  expect text_of(tab, ".crossing").ends_with(". Ask for fewer dice, or send more faces onward.")
+  tab.click("The last die")
+  expect text_of(tab, ".crossing").ends_with(". Send more faces onward.")
+}

@@ -71,9 +71,9 @@ pub fn spread(tally: Tally) -> Text {
 }
 
 // Says when the pan fills, and why that time is steady or not.
-pub fn crossing(odds: Odds) -> Text {
+pub fn crossing(odds: Odds, condition: Condition) -> Text {
   shake = odds.typical_time()
-    else return "The pan usually isn't full after {max_shakes} shakes. Ask for fewer dice, or send more faces onward."
+    else return "The pan usually isn't full after {max_shakes} shakes. {remedy(odds, condition)}"
   flow = odds.average_in_pan(shake) - odds.average_in_pan(shake - 1)
   moral = if flow < 1.0 {
     "That's a trickle, so the luck of a few dice decides the time."
@@ -84,6 +84,16 @@ pub fn crossing(odds: Odds) -> Text {
   }
 
   "It tends to ring around shake {shake}, when {flow.to_fixed(1)} dice arrive per shake. {moral}"
+}
+
+// What to do about a pan that doesn't fill.
+fn remedy(odds: Odds, condition: Condition) -> Text {
+  fewest_allowed = if condition is :quota(quota) { quota } else { 1 }
+  if odds.quantile_in_pan(max_shakes, 0.5) >= fewest_allowed {
+    "Ask for fewer dice, or send more faces onward."
+  } else {
+    "Send more faces onward."
+  }
 }
 
 // Gives "tray A" or "trays A, B and C".

@@ -26,5 +26,5 @@ test "fewer dice are advised just when the challenge allows a count that would r
     }
   }
 
-  expect crossing(odds).contains("fewer dice") == would_help
+  expect crossing(odds, challenge.condition).contains("fewer dice") == would_help
 }
