@@ -38,3 +38,18 @@ test "trials that began under one challenge can't pass another" {
   wait(5s)
   expect tab.count(css(".medal")) == 0 and tab.count(css(".bar")) == 0
 }
+
+test "the sixth medal joins the five that another tab earned during its trials" {
+  tab = open_design("AAAAAB-BBBBBP-97")
+  tab.click("Skip to trials")
+  tab.store(
+    :local,
+    "passed",
+    `["three_trays","last_die","restless","clockwork","first_die"]`,
+    is_heard: false,
+  )
+  wait(3s)
+  expect text_of(tab, ".outcome") == "Passed. You've rung all six bells!"
+  tab.reload()
+  expect tab.count(css(".medal")) == 6
+}

@@ -1,4 +1,6 @@
 import test_tabs { BrowserTab, becomes_true, css, wait }
+import ./notation
+import ./odds { Odds }
 import ./steps { number_at, open_design, run_trials, text_of }
 
 with test_tabs
@@ -83,4 +85,17 @@ test "a second test starts its count afresh" {
   run_trials(tab)
   run_trials(tab)
   expect text_of(tab, ".timings dd") == "500 | 0 | 0"
+}
+
+test "the bars stray from the odds no more than 500 separate trials would" {
+  (tab, odds) = (open_design("AAAAAP-100"), Odds(notation.literal("AAAAAP-100")))
+  run_trials(tab)
+  var chi_squared = 0.0
+  for shake in 20..40 {
+    expected = 500.0 * odds.ringing_on(shake)
+    chi_squared += (F64(trials_on(tab, shake)) - expected).powi(2) / expected
+  }
+
+  // Fair trials average 20, and go over 45 once in a thousand. Rolls that are reused multiply it.
+  expect chi_squared < 45.0
 }
