@@ -7,11 +7,19 @@ Link trays that pass dice along by the faces they roll, and make a hundred unrel
     stet prove
     stet release        # writes site/dist, to be served at the top of a site
 
+## Questions for the owner
+
+The spec doesn't settle these.
+
+- **Should Restore bring back a test's challenge too?** It brings only the design, which can then be tried against another challenge. So a row that says "Passed" may fail when it's restored and run.
+- **Should the design that earned a medal be kept for good?** Its row leaves the logbook after 30 more tests, like any other. The medal stays.
+- **Should retrying earn a medal?** A design that's on time in 78% of runs passes an 80% mark about one try in seven. Asking the exact odds to meet the mark too would stop that, but the spec says that the trials decide.
+
 ## Using it
 
 1. **Design.** Add up to eight trays. Drag one of a tray's six faces to another tray or to the pan, or pick its way in the grid. Set how many dice the pan must collect.
 2. **Run.** One run rattles through, and 500 quick trials follow.
-3. **See why.** The histogram sets your ringing times beside those of one tray retiring its sixes. The chart below it shows how the pan fills, and follows each edit.
+3. **See why.** The histogram sets your ringing times beside those of one tray retiring its sixes, and "Trials by shake" lists their counts. The chart below it shows how the pan fills, and follows each edit.
 
 There are six challenges, each with a hint. The logbook keeps your last 30 tests, to compare or restore, and the link button copies a design for a friend. Your work is saved in your browser.
 
@@ -25,6 +33,8 @@ There are six challenges, each with a hint. The logbook keeps your last 30 tests
 - Changing the design or the challenge abandons the test that's under way.
 - A tab in which you've changed something keeps its own design and challenge through a reload. Any other opens on the latest that were saved.
 - A design is set aside when a link, an example, Restore, another tab or a later visit saves over it. Once the page has been opened again, Undo goes back through the last 100 of those.
+- Changes to the pan's count, with no other edit between them, are one step to undo, even if you ran tests in between.
+- Holding S hurries through a run. A held R, S or T never pauses a run or begins another.
 
 ## What's proved
 
@@ -39,7 +49,7 @@ These hold for every design and every roll, of the calls that return. No proof s
 - **A design passes exactly when** it meets the challenge's condition, all 500 trials are in, and the required share are inside the window. Nothing passes unless most of its trials rang on shakes 20 to 40. Beyond that, the proof takes each window, share and condition from the table of challenges, whose entries are only tested (challenge.stet).
 - **Each shake's count in the histogram** is the number of trials that rang on it. Drawing the bars, and telling early from late, are only tested (tally.stet).
 - **Trials stay with their design and challenge.** Each trial adds one time to a batch, from one run of that batch's design. None carries over to another design or challenge, and a batch is judged by its own. That the verdict on the page shows the current batch is only tested (batch.stet).
-- **Whatever is pressed, a medal is only given for a batch that passed that very challenge,** and only a batch of 500 is logged. That an earned medal is given, and that a test is logged just once, are only tested (app.stet).
+- **Whatever is pressed, a medal is only given for a batch that passed that very challenge,** and only a batch of 500 is logged. Adding a medal keeps the others and adds no more. That an earned medal is given, that a test is logged just once, and that nothing else writes the saved medals or rows, are only tested (app.stet, progress.stet).
 - **The logbook row that's made from a batch** has its design, challenge, score and result. Saving the rows, and putting their chutes into words, are only tested (logbook.stet).
 - **A design's text reads back as that design.** Carrying it through a link or the browser's storage is only tested (notation.stet).
 
@@ -50,9 +60,12 @@ Besides what's named above:
 - The exact odds, against the formula for one tray, and against trials of chains, loops and dead ends.
 - That each challenge has a solution whose exact odds beat its mark by four points.
 - That changing the design or the challenge abandons the test, and that the verdict is up just when all 500 trials are in. The `tested claim`s in experiment.stet check these after every event of every page test.
+- That no design is lost to a link, an example, a reload or a second tab, in drawn orders of those steps.
+- That the page's 500 trials are separate, by how far its bars stray from the exact odds.
+- That a comparison ends when its row leaves the logbook, which is a `tested claim` in logbook.stet.
 - What the page shows and does. Page tests read back the dice, flags, marks on the trays' tabs, bars, curves, scores and logbook. They interrupt drags and runs, and interrupt trials by an edit, another challenge, Undo, Redo, Restore and a second tab.
 
-No test listens to the sound, or sees a color or an outline: a tab's mark is read by its class.
+No test listens to the sound, or sees a color or an outline: a tab's mark is read by its class and its spoken name.
 
 ## What's checked as the page runs
 
@@ -76,4 +89,4 @@ The page uses Stet's look, icons, tabs, menus, tooltips, toasts, shortcuts, extr
 - extra/sortable, because a drag here connects two things and reorders nothing.
 - extra/zoomable and extra/panes, because the whole machine always fits, and panning would compete with dragging a face.
 - widgets/dialog, because every edit can be undone, so nothing needs confirming.
-- extra/data_table for the grid of faces, which is six groups of radio buttons and not a table of records.
+- extra/data_table for the grid of faces, which is six groups of radio buttons and not a table of records, and for "Trials by shake", which is just a list of the bars' captions.

@@ -87,3 +87,12 @@ test "a saved test with the largest number doesn't stop the next from finishing"
   run_trials(tab)
   expect text_of(tab, "td").starts_with("Test 1 | About thirty") and tab.count(css(".medal")) == 1
 }
+
+test "Restore brings a design to the challenge that's chosen now" {
+  tab = open_design("PPPPPP-5")
+  run_trials(tab)
+  tab.click("One die more")
+  tab.click("Clockwork")
+  tab.click("Restore test 1")
+  expect tab.is_visible("5 dice") and text_of(tab, ".goal").contains("29 to 31")
+}
