@@ -7,14 +7,6 @@ Link trays that pass dice along by the faces they roll, and make a hundred unrel
     stet prove
     stet release        # writes site/dist, to be served at the top of a site
 
-## Questions for the owner
-
-The spec doesn't settle these.
-
-- **Should Restore bring back a test's challenge too?** It brings only the design, which can then be tried against another challenge. So a row that says "Passed" may fail when it's restored and run.
-- **Should the design that earned a medal be kept for good?** Its row leaves the logbook after 30 more tests, like any other. The medal stays.
-- **Should retrying earn a medal?** A design that's on time in 78% of runs passes an 80% mark about one try in seven. Asking the exact odds to meet the mark too would stop that, but the spec says that the trials decide.
-
 ## Using it
 
 1. **Design.** Add up to eight trays. Drag one of a tray's six faces to another tray or to the pan, or pick its way in the grid. Set how many dice the pan must collect.
@@ -28,9 +20,14 @@ There are six challenges, each with a hint. The logbook keeps your last 30 tests
 - There are always exactly one hundred dice, and they start in tray A.
 - A shake rolls every die that's in a tray. None moves twice in a shake, and none leaves the pan.
 - The bell rings on the first shake that leaves enough dice in the pan. A run that's silent after 60 shakes is given up, and counts as late.
-- A design passes by the share of its 500 trials that ring inside the window, both ends included. Four challenges add a condition on the design. The exact odds are shown but decide nothing, so a borderline design can pass by luck.
+- A design passes by the share of its 500 trials that ring inside the window, both ends included. Four challenges add a condition on the design. The exact odds are shown but decide nothing, so a borderline design can pass by luck, and retrying may earn a medal.
 - Any tray from which the bell can't be reached is flagged as soon as that's so. The design can still be run, since throwing dice away is a fair thing to try.
 - Changing the design or the challenge abandons the test that's under way.
+- Restore brings back a test's design and its challenge, so it abandons a test that's under way if it changes either. Undo and Redo change only the design, and Compare changes neither.
+- Each challenge keeps its best pass: the design and score of the passing test with the most trials on time. Only a higher pass of that challenge replaces it, so on a tie the earlier stays, and a test that didn't pass never counts.
+- The chosen challenge shows its best by its goal, with "Restore your best", which works as Restore does. A best outlasts reloads and any number of later tests, and tabs share it.
+- Nothing done on the page takes away a medal. One that was saved without a best takes it from that challenge's passing rows in the logbook, and keeps it after they've gone. With no such row, it has no best until the next pass.
+- Saved medals and scores that can be read are believed.
 - A tab in which you've changed something keeps its own design and challenge through a reload. Any other opens on the latest that were saved.
 - A design is set aside when a link, an example, Restore, another tab or a later visit saves over it. Once the page has been opened again, Undo goes back through the last 100 of those.
 - Changes to the pan's count, with no other edit between them, are one step to undo, even if you ran tests in between.
