@@ -53,3 +53,14 @@ test "the sixth medal joins the five that another tab earned during its trials" 
   tab.reload()
   expect tab.count(css(".medal")) == 6
 }
+
+test "a medal for an unknown challenge is skipped, and the others are shown and kept" {
+  tab = open_design("AAAAAB-BBBBBC-CCCCCP-89")
+  tab.store(:local, "passed", `["about_thirty","sundial"]`)
+  tab.reload()
+  expect text_of(tab, "[role=tab]:has(.medal)") == "About thirty"
+  tab.click("Three trays")
+  run_trials(tab)
+  tab.reload()
+  expect text_of(tab, "[role=tab]:has(.medal)") == "About thirty | Three trays"
+}

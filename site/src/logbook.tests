@@ -96,3 +96,25 @@ test "Restore brings a design to the challenge that's chosen now" {
   tab.click("Restore test 1")
   expect tab.is_visible("5 dice") and text_of(tab, ".goal").contains("29 to 31")
 }
+
+// The numbers of the tests that are shown, from the top.
+fn numbers(tab: BrowserTab) -> List<Int> {
+  tab.texts(css("td")).filter_map(cell => (try cell.strip_prefix("Test ")).to_int())
+}
+
+test "a test with an unknown challenge is skipped, and the others are shown and kept" {
+  set_time_limit(120s)
+  tab = open_design("AAAAAB-BBBBBP-97")
+  for title in ["About thirty", "Clockwork", "Restless"] {
+    tab.click(role(:tab, title))
+    run_trials(tab)
+  }
+
+  saved = tab.stored(:local, "logbook") else ""
+  tab.store(:local, "logbook", saved.replace("clockwork", "sundial"))
+  tab.reload()
+  expect numbers(tab) == [3, 1]
+  run_trials(tab)
+  tab.reload()
+  expect numbers(tab) == [4, 3, 1]
+}
