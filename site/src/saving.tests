@@ -1,6 +1,6 @@
 import random
 import test_tabs { BrowserTab, open_tab }
-import ./steps { open_design, text_of }
+import ./steps { open_design, run_trials, text_of }
 
 with test_tabs
 
@@ -95,4 +95,53 @@ test "only the oldest design is dropped, when more than a hundred have been set 
   tab.click("One die more")
   tab.click("One die more")
   expect tab.stored(:local, "earlier") == json.encode(Earlier { designs: full[1..] + ["AAAAAP-7"] })
+}
+
+// No list on the page can read any of these.
+const junk: List<Text> = [
+  "null",
+  "1e999",
+  `"sundial"`,
+  `"\ud800"`,
+  "[[]]",
+  `{"number":7,"number":8}`,
+  `{"number":7,"challenge":"sundial","design":"AAAAAP-5","on_time":500,"is_passed":true}`,
+  `{"number":7,"challenge":"about_thirty","design":"AAAAAP-5","on_time":"all","is_passed":true}`,
+  `{"number":7,"challenge":"about_thirty","design":"AAAAAB-5","on_time":500,"is_passed":true}`,
+]
+
+// Every key whose saved text has a list, with that text.
+fn saved_lists(tab: BrowserTab) -> List<(Text, Text)> {
+  saved = tab.stored_keys(:local).map(key => (key, tab.stored(:local, key) else ""))
+  saved.filter(((_, text)) => text.has('['))
+}
+
+test "in every saved list, unreadable entries neither hide the others nor take their room" {
+  set_time_limit(240s)
+  earned = "td, .brief, [role=tab]:has(.medal)"
+  tab = open_design("AAAAAB-BBBBBP-96")
+  tab.click("One die more")
+  run_trials(tab)
+  (shown, lists) = (text_of(tab, earned), saved_lists(tab))
+  expect lists.size >= 3
+
+  // There's more of it than any list has room for.
+  filler = List<Text>.filled(100, junk.join(",")).join(",")
+  for (key, text) in lists {
+    (start, some(rest)) = text.cut('[') else panic("no list")
+    tab.store(:local, key, "{start}[{filler},{rest.replace("]", ",{filler}]")}")
+  }
+
+  tab.reload()
+  expect text_of(tab, earned) == shown and tab.is_enabled("Undo")
+
+  // This adds to each list.
+  tab.visit("/?design=AAAAAB-BBBBBC-CCCCCP-89&challenge=three_trays")
+  run_trials(tab)
+  for (key, text) in lists {
+    now = tab.stored(:local, key) else ""
+    expect now != text and now.contains(text.cut(']').0.cut('[').1 else panic("no list"))
+  }
+
+  expect pans_within_reach() == ["89 dice", "97 dice", "96 dice"]
 }
