@@ -8,6 +8,7 @@ import ./challenge { Challenge }
 import ./design { Design }
 import ./notation
 import ./odds { Odds }
+import ./readable
 import ./wording
 import ./workbench
 
@@ -31,7 +32,7 @@ pub data Row {
 pub Row is fields.Fields
 
 // The newest comes first.
-live entries = storage.slot<List<Entry>>("logbook", [])
+live entries = storage.slot<List<Entry>>("logbook", [], from_text: read_entries)
 live rows = @entries.value.filter_map(row_for)
 
 // The histogram compares the trials with this test's design, or else with the classic tray.
@@ -47,6 +48,10 @@ pub live rival_name = if @compared is some(row) {
   "Odds of test {row.number}"
 } else {
   "One tray of sixes"
+}
+
+fn read_entries(text: Str) -> List<Entry>? {
+  (try readable.list<Entry>(text)).filter(entry => notation.parse(entry.design) is not none)
 }
 
 pub fn record(batch: Batch) {

@@ -1,8 +1,9 @@
 // The challenges that have been passed in this browser.
 import storage
 import ./challenge { Challenge }
+import ./readable
 
-live passed = storage.slot<List<Challenge>>("passed", [])
+live passed = storage.slot<List<Challenge>>("passed", [], from_text: readable.list<Challenge>)
 
 pub live is_complete = Challenge.all.all(challenge => has_passed(challenge))
 

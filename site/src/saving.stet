@@ -1,10 +1,11 @@
 // Keeps the design and the challenge in the browser, so that no save destroys other work.
-import json { Json }
+import json { Json, RawJson }
 import storage
 import extra/undo { History }
 import ./challenge { Challenge }
 import ./design { Design }
 import ./notation
+import ./readable
 
 const max_set_aside = 100
 
@@ -18,10 +19,21 @@ live own_challenge = storage.slot("own-challenge", Challenge.about_thirty, area:
 data Earlier { designs: List<Text> = [] }
 Earlier is Json
 
-live earlier = storage.slot("earlier", Earlier {})
+// The same, before its designs have been read.
+data RawEarlier is Json { designs: List<RawJson> = [] }
+
+live earlier = storage.slot("earlier", Earlier {}, from_text: read_earlier)
 
 // What this tab last saved, since it loaded the page.
 var last_saved: Design? = none
+
+fn read_earlier(text: Str) -> Earlier? {
+  designs = json.decode_saved<Earlier>(text).designs catch _ {
+    readable.entries<Text>((try json.try_decode<RawEarlier>(text)).designs)
+  }
+
+  Earlier { designs: designs.filter(design => notation.parse(design) is not none) }
+}
 
 pub fn opening_design() -> Design {
   notation.parse(@own_design.found else @latest_design.value) else Design()
