@@ -1,4 +1,5 @@
-import test_tabs { BrowserTab }
+import random
+import test_tabs { BrowserTab, css, wait }
 import ./steps { open_design, run_trials }
 
 with test_tabs
@@ -27,4 +28,45 @@ test "Undo and Redo stop at each count that was tested" {
   } else {
     expect pans_after(tab, "Undo", 1) == ["94"]
   }
+}
+
+type Interlude = nothing | verdict | one_shake | half_the_trials | other_challenge | other_edit
+
+test "whatever comes between two changes to the pan, only a verdict or an edit parts them" {
+  set_time_limit(240s)
+
+  // One of these designs passes, and the other doesn't.
+  start = each(72, 20)
+  tab = open_design("AAAAAB-BBBBBC-CCCCCD-DDDDDP-{start}")
+  var rng = random.new(start), interludes = Interlude.all[..] + [:verdict]
+  rng.shuffle(edit interludes)
+
+  var stops: List<Text> = ["{start}"]
+  tab.click("One die more")
+  for interlude in interludes {
+    pan = tab.value("Dice in the pan")
+    match interlude {
+      :nothing => {}
+      :one_shake => tab.click("One shake")
+      :other_challenge => for title in ["Clockwork", "About thirty"] {
+        tab.click(css("[role=tab]", text: title))
+      }
+      :half_the_trials => {
+        tab.click("Skip to trials")
+        wait(1s)
+      }
+      :verdict => {
+        run_trials(tab)
+        stops.push(pan)
+      }
+      :other_edit => {
+        tab.click("Add a tray")
+        stops += [pan, pan]
+      }
+    }
+
+    tab.click("One die more")
+  }
+
+  expect pans_after(tab, "Undo", stops.size) == stops.reversed() and tab.is_disabled("Undo")
 }
