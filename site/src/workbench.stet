@@ -14,8 +14,8 @@ pub var challenge = saving.opening_challenge()
 pub var selected_tray: Size = 0
 var history = saving.opening_history()
 
-// Whether the latest edit changed only the quota. A slider makes dozens of those, and Undo takes
-// them back together.
+// Whether the latest edit changed only the quota, and has had no verdict. A slider makes dozens of
+// those, and Undo takes them back together.
 var is_tuning = false
 
 pub live layout = Layout(@design.trays.size)
@@ -42,9 +42,9 @@ pub fn set_quota(quota: Quota) { change(it => it.set_quota(quota)) }
 
 pub fn load(other: Design) {
   saving.set_aside(@design)
-  @is_tuning = false
+  end_step()
   change(it => it = other)
-  @is_tuning = false
+  end_step()
 }
 
 pub fn add_tray() {
@@ -57,6 +57,9 @@ pub fn remove_selected_tray() {
   tray = @selected_tray
   if @can_remove_tray { change(it => it.remove_tray(tray)) }
 }
+
+// Makes Undo stop at this design, whatever the next edit is.
+pub fn end_step() { @is_tuning = false }
 
 pub fn undo() {
   if @history.undo(edit @design) { after_change() }
