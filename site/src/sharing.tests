@@ -30,3 +30,12 @@ test "a broken link says so, and leaves the design alone" {
   tab.visit("/?design=AAAAAB-9")
   expect tab.is_visible("The design in that link couldn't be read.") and tab.is_visible("7 dice")
 }
+
+test "a broken link leaves the challenge alone, also after a reload" {
+  tab = open_design("AAAAAP-7")
+  tab.visit("/?design=AAAAAB-9&challenge=clockwork")
+  expect tab.is_visible("The design in that link couldn't be read.")
+  expect text_of(tab, ".goal").contains("25 to 35 in at least 80%") and tab.is_visible("7 dice")
+  tab.reload()
+  expect text_of(tab, ".goal").contains("25 to 35 in at least 80%") and tab.is_visible("7 dice")
+}
