@@ -1,4 +1,4 @@
-import test_tabs { open_tab }
+import test_tabs { BrowserTab, open_tab }
 import ./steps { faces_on, open_design, text_of }
 
 with test_tabs
@@ -38,4 +38,21 @@ test "a broken link leaves the challenge alone, also after a reload" {
   expect text_of(tab, ".goal").contains("25 to 35 in at least 80%") and tab.is_visible("7 dice")
   tab.reload()
   expect text_of(tab, ".goal").contains("25 to 35 in at least 80%") and tab.is_visible("7 dice")
+}
+
+fn shown_and_saved(tab: BrowserTab) -> (Text, List<(Text, Text?)>) {
+  shared = tab.stored_keys(:local).map(key => (key, tab.stored(:local, key)))
+  own = tab.stored_keys(:session).map(key => (key, tab.stored(:session, key)))
+  (text_of(tab, ".bench"), shared + own)
+}
+
+test "however a link is broken, and whatever its challenge, nothing shown or saved changes" {
+  tab = open_design("AAAAAP-7")
+  before = shown_and_saved(tab)
+  design = each("", "AAAAAP", "AAAAP-9", "AAAAAQ-9", "AAAAAP-101", "AAAAAP-".repeat(9) + "9")
+  for challenge in Challenge.all {
+    tab.visit("/?challenge={challenge.name}&design={design}")
+    expect tab.is_visible("The design in that link couldn't be read.")
+    expect shown_and_saved(tab) == before
+  }
 }
