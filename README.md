@@ -30,6 +30,7 @@ There are six challenges, each with a hint. The logbook keeps your last 30 tests
 - Saved medals and scores that can be read are believed. A saved test, medal or set-aside design that can't be read is skipped, and dropped at the next save. The others are shown and kept.
 - A tab in which you've changed something keeps its own design and challenge through a reload. Any other opens on the latest that were saved.
 - A design is set aside when a link, an example, Restore, another tab or a later visit saves over it. Once the page has been opened again, Undo goes back through the last 100 of those.
+- A link whose design can't be read says so, and changes nothing. One whose design is whole but whose challenge is unknown opens under the challenge that's chosen.
 - Changes to the pan's count, with no verdict or other edit between them, are one step to undo.
 - Holding S hurries through a run. A held R, S or T never pauses a run or begins another.
 

@@ -9,11 +9,9 @@ import ./workbench
 
 task open_link {
   text = router.query("design") else return
-  if Challenge.from_name(router.query("challenge") else "") is some(challenge) {
-    workbench.choose(challenge)
-  }
-
   if notation.parse(text) is some(design) {
+    challenge = Challenge.from_name(router.query("challenge") else "") else workbench.challenge
+    workbench.choose(challenge)
     workbench.load(design)
   } else {
     toasts.show("The design in that link couldn't be read.", kind: :error)

@@ -56,3 +56,10 @@ test "however a link is broken, and whatever its challenge, nothing shown or sav
     expect shown_and_saved(tab) == before
   }
 }
+
+test "a whole design with an unknown challenge opens under the one that's chosen" {
+  tab = open_design("AAAAAP-7")
+  tab.click("Clockwork")
+  tab.visit("/?design=PPPPPP-9&challenge=sundial")
+  expect tab.is_visible("9 dice") and text_of(tab, ".goal").contains("29 to 31")
+}
