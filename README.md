@@ -22,6 +22,7 @@ There are six challenges, each with a hint. The logbook keeps your last 30 tests
 - The bell rings on the first shake that leaves enough dice in the pan. A run that's silent after 60 shakes is given up, and counts as late.
 - A design passes by the share of its 500 trials that ring inside the window, both ends included. Four challenges add a condition on the design. The exact odds are shown but decide nothing, so a borderline design can pass by luck, and retrying may earn a medal.
 - Any tray from which the bell can't be reached is flagged as soon as that's so. The design can still be run, since throwing dice away is a fair thing to try.
+- No face on a chute hides another. Each is on its own chute, inside the drawing and clear of the trays, and is the same size in every design.
 - Changing the design or the challenge abandons the test that's under way.
 - Restore brings back a test's design and its challenge, so it abandons a test that's under way if it changes either. Undo and Redo change only the design, and Compare changes neither.
 - Each challenge keeps its best pass: the design and score of the passing test with the most trials on time. Only a higher pass of that challenge replaces it, so on a tie the earlier stays, and a test that didn't pass never counts.

@@ -44,7 +44,7 @@ view Pipe(chute: Chute) {
 view PipeLabel(chute: Chute) {
   <g class="pipe-label tint-{tint(chute.to)}" data-chute="{letter(chute.from)}{letter(chute.to)}">
     for index, face in chute.faces key face {
-      at = chute.label_position(index)
+      at = chute.labels[index]
       <Die face={face} x={at.x} y={at.y} size={14.0}/>
     }
     if not chute.is_drop() and chute.course.last() is some(mouth) {

@@ -6,26 +6,30 @@ import ./layout { Layout, Point, board_width, shelf_left, shelf_width }
 // The room that each face takes on a chute's label.
 const label_pitch = 15.5
 
-pub data Chute { from: Place, to: Place, faces: List<Face>, course: List<Point> = [] }
+// The faces that leave one side of a tray share this many rows, which end short of the next tray's.
+const label_rows = 3
+
+// `labels` has the middle of each face, where it's marked on the chute.
+pub data Chute {
+  from: Place,
+  to: Place,
+  faces: List<Face>,
+  course: List<Point> = [],
+  labels: List<Point> = [],
+}
 
 pub fn lay_chutes(design: Design, layout: Layout) -> List<Chute> {
   plan = plan_chutes(design)
-  plan.map(chute => Chute { ..chute, course: course_of(chute, plan, layout) })
+  laid = plan.map(chute => Chute { ..chute, course: course_of(chute, plan, layout) })
+  laid.map(chute => Chute {
+    ..chute,
+    labels: if chute.is_drop() { drop_labels(chute) } else { lane_labels(chute, laid) },
+  })
 }
 
 // A drop is wide enough for its faces to sit side by side.
 pub fn Chute.width(self) -> F64 {
   if @is_drop() { label_pitch * F64(@faces.size) + 14.0 } else { 16.0 }
-}
-
-// Where to mark the chute with one of its faces.
-pub fn Chute.label_position(self, index: Int) -> Point {
-  if @is_drop() {
-    across = label_pitch * (F64(index) - F64(@faces.size - 1) / 2.0)
-    return @course[0].mix(@course[1], 0.5) + Point { x: across, y: 0.0 }
-  }
-
-  point_along(@course, length_of(@course[..2]) + label_pitch * F64(index))
 }
 
 pub fn Chute.is_drop(self) -> Bool { @course.size == 2 }
@@ -97,4 +101,39 @@ fn lane_offset(chute: Chute, plan: [Chute], layout: Layout) -> F64 {
   own = layout.level(chute.to)
   inner_lanes = lanes.count(level => if is_rising { level > own } else { level < own })
   17.0 + F64(inner_lanes) * min(20.0, 45.0 / F64(max(lanes.size - 1, 1)))
+}
+
+fn drop_labels(chute: Chute) -> List<Point> {
+  middle = chute.course[0].mix(chute.course[1], 0.5)
+  List.filled_by(chute.faces.size, index => {
+    across = label_pitch * (F64(index) - F64(chute.faces.size - 1) / 2.0)
+    middle + Point { x: across, y: 0.0 }
+  })
+}
+
+// Lanes can be closer than a face is wide. So the faces of all the chutes that start at one spot
+// are dealt into rows, from left to right, and each sits on its own lane. No row gets more than
+// two. If those would touch, each gives way by half, which still leaves it on its chute.
+fn lane_labels(chute: Chute, laid: [Chute]) -> List<Point> {
+  neighbors = laid.filter(other => other.course[0] == chute.course[0])
+  lanes = neighbors.flat_map(other => other.faces.map(_ => other.course[1].x)).sorted()
+  bend = chute.course[1]
+  onward = if chute.course[2].y > bend.y { label_pitch } else { -label_pitch }
+  first = lanes.count(lane => lane < bend.x)
+  List.filled_by(chute.faces.size, index => {
+    turn = first + index
+    (partner, away) = if turn < label_rows {
+      (turn + label_rows, -1.0)
+    } else {
+      (turn - label_rows, 1.0)
+    }
+
+    overlap = if lanes.get(partner) is some(lane) {
+      max(label_pitch - (lane - bend.x).abs(), 0.0)
+    } else {
+      0.0
+    }
+
+    bend + Point { x: away * overlap / 2.0, y: onward * F64(turn % label_rows) }
+  })
 }

@@ -44,7 +44,7 @@ fn expect_readable_faces(levels: [[Int; 6]]) {
   for chute in lay_chutes(machine, shelves) {
     legs = List.filled_by(chute.course.size - 1, leg => (chute.course[leg], chute.course[leg + 1]))
     for index in 0..chute.faces.size {
-      at = chute.label_position(index)
+      at = chute.labels[index]
       expect legs.any(((start, end)) => is_near(at, start, end, chute.width() / 2.0))
       expect is_near(
         at,
@@ -79,4 +79,9 @@ test "each face is on its chute, inside the drawing, and clear of the trays and 
 
     expect_readable_faces(levels)
   }
+}
+
+test "the faces can be read when each of seven lanes has all six" {
+  jump = each(-1, 2)
+  expect_readable_faces(List.filled_by(8, tray => [(tray + jump).clamp(0, 8); 6]))
 }
