@@ -28,3 +28,7 @@ test "fewer dice are advised just when the challenge allows a count that would r
 
   expect crossing(odds, challenge.condition).contains("fewer dice") == would_help
 }
+
+test "a five and a six don't read as fifty-six" {
+  expect chutes(notation.literal("AAAABB-ABBBBP-90")) == "A: 5,6→B · B: 1→A; 6→pan"
+}
