@@ -1,4 +1,5 @@
 import ./challenge { Challenge }
+import ./design { Face }
 import ./run { Shakes }
 import ./samples { Sketch }
 
@@ -31,4 +32,25 @@ test "fewer dice are advised just when the challenge allows a count that would r
 
 test "a five and a six don't read as fifty-six" {
   expect chutes(notation.literal("AAAABB-ABBBBP-90")) == "A: 5,6→B · B: 1→A; 6→pan"
+}
+
+test "someone who reads each number as one face can rebuild the design" (sketch: Sketch) {
+  machine = sketch.build()
+  var rebuilt = ""
+  for tray in chutes(machine).split_text(" · ") {
+    (name, some(ways)) = tray.cut_text(": ") else panic("no tray")
+    var exits = List<Text>.filled(6, name)
+    for way in ways.split_text("; ") {
+      if way == "none" { continue }
+      (numbers, some(to)) = way.cut_text("→") else panic("no arrow")
+      for number in numbers.split(',') {
+        face = Face.of(number.to_int() else 0) else panic("not a face")
+        exits[face - 1] = if to == "pan" { "P" } else { to }
+      }
+    }
+
+    rebuilt.add("{exits.join("")}-")
+  }
+
+  expect "{rebuilt}{machine.quota}" == notation.write(machine)
 }
