@@ -98,9 +98,9 @@ fn run_half_the_trials(tab: BrowserTab) {
 test "Undo, Redo and Restore abandon the trials, and the next test is all of the new design" {
   set_time_limit(120s)
   (button, chutes, timings) = each(
-    ("Undo", "A: 123456→pan", "500 | 0 | 0"),
+    ("Undo", "A: 1,2,3,4,5,6→pan", "500 | 0 | 0"),
     ("Redo", "A: none", "0 | 0 | 500"),
-    ("Restore test 1", "A: 123456→B · B: 123456→pan", "500 | 0 | 0"),
+    ("Restore test 1", "A: 1,2,3,4,5,6→B · B: 1,2,3,4,5,6→pan", "500 | 0 | 0"),
   )
 
   // The design on trial would pass, and each button leads to a different one that can't.

@@ -9,7 +9,7 @@ test "a finished test is logged with its score, and outlasts a reload" {
   score = text_of(tab, ".score")
   tab.reload()
   expect text_of(tab, "td")
-    .starts_with("Test 1 | About thirty | A: 6→B · B: 1→A, 6→pan | 83 | {score} | Passed")
+    .starts_with("Test 1 | About thirty | A: 6→B · B: 1→A; 6→pan | 83 | {score} | Passed")
 }
 
 test "an earlier design can be compared and restored" {
@@ -21,7 +21,7 @@ test "an earlier design can be compared and restored" {
 
   tab.click("4 to the pan")
   run_trials(tab)
-  expect text_of(tab, ".chutes") == "A: 456→pan | A: 56→pan"
+  expect text_of(tab, ".chutes") == "A: 4,5,6→pan | A: 5,6→pan"
   expect text_of(tab, ".badge") == "Not passed | Not passed"
   expect tab.attribute(css(".rival"), "points") != tab.attribute(css(".exact"), "points")
 
@@ -37,7 +37,7 @@ test "two tabs that test at the same time keep their own designs, and share the 
   first.click("Skip to trials")
   second.click("Skip to trials")
   wait(5s)
-  expect first.texts(css(".chutes")).sorted() == ["A: 123456→pan", "A: 23456→pan"]
+  expect first.texts(css(".chutes")).sorted() == ["A: 1,2,3,4,5,6→pan", "A: 2,3,4,5,6→pan"]
   expect faces_on(first, "AP").size == 6 and faces_on(second, "AP").size == 5
 }
 

@@ -29,7 +29,7 @@ pub fn supply(design: Design, tray: Size) -> Text {
   if feeders.is_empty() { "No chute leads here yet." } else { "Fed by {name_trays(feeders)}." }
 }
 
-// Lists every tray's chutes, as in "A: 56→B · B: 1→A, 6→pan".
+// Lists every tray's chutes, as in "A: 5,6→B · B: 1→A; 6→pan".
 pub fn chutes(design: Design) -> Text {
   List.filled_by(design.trays.size, tray => chutes_from(design, :tray(tray))).join(" · ")
 }
@@ -37,12 +37,12 @@ pub fn chutes(design: Design) -> Text {
 fn chutes_from(design: Design, from: Place) -> Text {
   var ways = List<Text>()
   for to in design.places() {
-    faces = design.faces_between(from, to).map(face => "{face}").join("")
+    faces = design.faces_between(from, to).map(face => "{face}").join(",")
     if to == from or faces.is_empty() { continue }
     ways.push("{faces}→{if to == :pan { "pan" } else { letter(to) }}")
   }
 
-  "{letter(from)}: {if ways.is_empty() { "none" } else { ways.join(", ") }}"
+  "{letter(from)}: {if ways.is_empty() { "none" } else { ways.join("; ") }}"
 }
 
 pub fn rule(condition: Condition) -> Text? {
