@@ -21,7 +21,8 @@ Entry is Json
 // An entry as the table shows it.
 pub data Row {
   number: Int,
-  challenge: Text,
+  challenge: Challenge,
+  title: Text,
   design: Text,
   chutes: Text,
   quota: Int,
@@ -85,7 +86,8 @@ fn row_for(entry: Entry) -> Row? {
   }
 
   claim if result is some(row) {
-    row.challenge == entry.challenge.title
+    row.challenge == entry.challenge
+      and row.title == entry.challenge.title
       and row.on_time == entry.on_time
       and row.is_passed == entry.is_passed
   }
@@ -93,7 +95,8 @@ fn row_for(entry: Entry) -> Row? {
   design = try notation.parse(entry.design)
   Row {
     number: entry.number,
-    challenge: entry.challenge.title,
+    challenge: entry.challenge,
+    title: entry.challenge.title,
     design: entry.design,
     chutes: wording.chutes(design),
     quota: design.quota,
@@ -108,14 +111,14 @@ fn toggle_comparison(row: Row) {
 }
 
 fn restore(row: Row) {
-  workbench.load(notation.literal(row.design))
+  workbench.open(notation.literal(row.design), row.challenge)
   Window.scroll_into_view("board")
 }
 
 pub view Logbook(...section) {
   live columns = [
     column("number", "Test", width: 90),
-    column("challenge", "Challenge", width: 160),
+    column("title", "Challenge", width: 160),
     column("chutes", "Chutes", sortable: false),
     column("quota", "Pan", width: 80, numeric: true),
     column("on_time", "On time", width: 110, numeric: true),

@@ -1,4 +1,4 @@
-import test_tabs { BrowserTab, css, open_tab, role, wait }
+import test_tabs { BrowserTab, becomes_true, css, open_tab, role, wait }
 import ./steps { faces_on, open_design, run_trials, text_of }
 
 with test_tabs
@@ -88,13 +88,34 @@ test "a saved test with the largest number doesn't stop the next from finishing"
   expect text_of(tab, "td").starts_with("Test 1 | About thirty") and tab.count(css(".medal")) == 1
 }
 
-test "Restore brings a design to the challenge that's chosen now" {
+test "Restore brings back the challenge too, which Compare, Undo and Redo leave alone" {
   tab = open_design("PPPPPP-5")
   run_trials(tab)
   tab.click("One die more")
   tab.click("Clockwork")
+  for (button, pan, window) in [
+    ("Compare with test 1", "6 dice", "29 to 31"),
+    ("Restore test 1", "5 dice", "25 to 35"),
+    ("Undo", "6 dice", "25 to 35"),
+    ("Restless", "6 dice", "26 to 34"),
+    ("Redo", "5 dice", "26 to 34"),
+  ] {
+    tab.click(button)
+    expect tab.is_visible(pan) and text_of(tab, ".goal").contains(window)
+  }
+}
+
+test "Restore abandons a run, even if it changes only the challenge" {
+  tab = open_design("AAAABB-ABBBBP-90")
+  run_trials(tab)
+  expect text_of(tab, ".chutes") == "A: 5,6→B · B: 1→A; 6→pan"
+  tab.click("Clockwork")
+  tab.click("Run")
+  expect becomes_true(3s, () => tab.count(css(".traveling")) > 0)
   tab.click("Restore test 1")
-  expect tab.is_visible("5 dice") and text_of(tab, ".goal").contains("29 to 31")
+  wait(60s)
+  expect tab.is_visible("Shake 0") and numbers(tab) == [1]
+  expect text_of(tab, ".goal").contains("25 to 35")
 }
 
 // The numbers of the tests that are shown, from the top.

@@ -11,8 +11,7 @@ task open_link {
   text = router.query("design") else return
   if notation.parse(text) is some(design) {
     challenge = Challenge.from_name(router.query("challenge") else "") else workbench.challenge
-    workbench.choose(challenge)
-    workbench.load(design)
+    workbench.open(design, challenge)
   } else {
     toasts.show("The design in that link couldn't be read.", kind: :error)
   }

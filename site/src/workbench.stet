@@ -47,6 +47,12 @@ pub fn load(other: Design) {
   end_step()
 }
 
+// Brings a design together with its challenge. Undo takes back only the design.
+pub fn open(other: Design, chosen: Challenge) {
+  choose(chosen)
+  load(other)
+}
+
 pub fn add_tray() {
   if not @can_add_tray { return }
   change(it => it.add_tray())
