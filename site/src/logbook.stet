@@ -1,22 +1,17 @@
 // The record of finished tests, from which a design can be restored or compared.
 import fields
-import json { Json }
 import storage
 import extra/data_table { column }
 import ./batch { Batch }
 import ./challenge { Challenge }
 import ./design { Design }
+import ./entry { Entry, entry_for, read_entries }
 import ./notation
 import ./odds { Odds }
-import ./readable
 import ./wording
 import ./workbench
 
 const max_entries = 30
-
-// The design is in the notation.
-data Entry { number: Int, challenge: Challenge, design: Text, on_time: Int, is_passed: Bool }
-Entry is Json
 
 // An entry as the table shows it.
 pub data Row {
@@ -51,10 +46,6 @@ pub live rival_name = if @compared is some(row) {
   "One tray of sixes"
 }
 
-fn read_entries(text: Str) -> List<Entry>? {
-  (try readable.list<Entry>(text)).filter(entry => notation.parse(entry.design) is not none)
-}
-
 pub fn record(batch: Batch) {
   @entries.change(it => {
     // A save may hold any number, and the count starts over after the largest.
@@ -62,20 +53,6 @@ pub fn record(batch: Batch) {
     it.insert(0, entry_for(batch, number))
     it.truncate(max_entries)
   })
-}
-
-fn entry_for(batch: Batch, number: Int) -> Entry {
-  claim result.challenge == batch.challenge and notation.describes(result.design, batch.design)
-  claim result.on_time == batch.tally.inside(result.challenge.target)
-  claim result.is_passed == result.challenge.accepts(batch.design, batch.tally)
-
-  Entry {
-    number,
-    challenge: batch.challenge,
-    design: notation.write(batch.design),
-    on_time: batch.on_time(),
-    is_passed: batch.has_passed(),
-  }
 }
 
 fn row_for(entry: Entry) -> Row? {

@@ -1,3 +1,4 @@
+import json
 import test_tabs { BrowserTab, becomes_true, css, open_tab, role, wait }
 import ./steps { faces_on, open_design, run_trials, text_of }
 
