@@ -1,0 +1,54 @@
+// Each challenge's best pass. The lists of tests here have the newest first, as the logbook does.
+import ./challenge { Challenge }
+import ./entry { Entry }
+
+pub fn best_in(tests: [Entry], challenge: Challenge) -> Entry? {
+  // It's a test that passed this very challenge, and there's one whenever any did.
+  claim if result is some(best) {
+    tests.has(best) and best.is_passed and best.challenge == challenge
+  }
+
+  claim every other in tests {
+    if other.is_passed and other.challenge == challenge {
+      result is some(best) and best.on_time >= other.on_time
+    }
+  }
+
+  // On a tie, the earlier stays.
+  claim if result is some(best) {
+    any place, found in tests {
+      found == best and every older in place + 1..tests.size {
+        if tests[older].is_passed and tests[older].challenge == challenge {
+          tests[older].on_time < best.on_time
+        }
+      }
+    }
+  }
+
+  var leader: Entry? = none
+  for entry in tests {
+    if not entry.is_passed or entry.challenge != challenge { continue }
+    if leader is some(newer) and newer.on_time > entry.on_time { continue }
+    leader = entry
+  }
+
+  leader
+}
+
+// The bests to keep, once these later tests have been counted too.
+pub fn bests_after(bests: [Entry], tests: [Entry]) -> List<Entry> {
+  claim every challenge: Challenge {
+    best_in(result, challenge) == best_in(tests + bests, challenge)
+  }
+
+  // No best is lost, except to a higher pass of its own challenge.
+  claim every challenge: Challenge {
+    if best_in(bests, challenge) is some(was) {
+      best_in(result, challenge) is some(now)
+        and (now == was or (tests.has(now) and now.on_time > was.on_time))
+    }
+  }
+
+  all = tests + bests
+  Challenge.all.filter_map(challenge => best_in(all, challenge))
+}
