@@ -13,5 +13,13 @@ section {
 .goal { font: 1.15rem / 1.25 var(--font-heading); font-variant-numeric: lining-nums }
 .condition { display: flex; gap: 0.35rem; align-items: center; font-weight: 600 }
 
+.best {
+  display: flex;
+  flex-wrap: wrap;
+  gap: 0.3rem;
+  align-items: center;
+  justify-content: space-between;
+}
+
 details, summary { min-height: 0; margin: 0; padding: 0; border: 0; font-size: 0.82rem }
 details p { margin: 0.25rem 0 0 }

@@ -2,6 +2,7 @@
 import icons { Icon }
 import widgets/tabs
 import ./challenge { Challenge, hint }
+import ./logbook
 import ./progress
 import ./wording
 import ./workbench
@@ -42,6 +43,12 @@ pub view Brief(...section) {
         </span>
         {rule}
       </p>
+    }
+    if progress.best_of(workbench.challenge) is some(best) {
+      <div class="best">
+        <p>"Your best: " <strong>{wording.share_of_trials(best.on_time)}</strong></p>
+        <button class="small" on.click={logbook.restore(best.design, best.challenge)}>"Restore your best"</button>
+      </div>
     }
     <details key={workbench.challenge}>
       <summary>"Hint"</summary>

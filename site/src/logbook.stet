@@ -8,6 +8,7 @@ import ./design { Design }
 import ./entry { Entry, entry_for, read_entries }
 import ./notation
 import ./odds { Odds }
+import ./progress
 import ./wording
 import ./workbench
 
@@ -53,6 +54,8 @@ pub fn record(batch: Batch) {
     it.insert(0, entry_for(batch, number))
     it.truncate(max_entries)
   })
+
+  progress.keep_bests(@entries.value)
 }
 
 fn row_for(entry: Entry) -> Row? {
@@ -87,8 +90,9 @@ fn toggle_comparison(row: Row) {
   Window.scroll_into_view("histogram")
 }
 
-fn restore(row: Row) {
-  workbench.open(notation.literal(row.design), row.challenge)
+// The design is a saved test's, so it has been read before.
+pub fn restore(design: Str, challenge: Challenge) {
+  workbench.open(notation.literal(design), challenge)
   Window.scroll_into_view("board")
 }
 
@@ -137,7 +141,7 @@ view RowButtons(row: Row) {
   >
     "Compare"
   </button>
-  <button class="small" aria-label="Restore test {row.number}" on.click={restore(row)}>
+  <button class="small" aria-label="Restore test {row.number}" on.click={restore(row.design, row.challenge)}>
     "Restore"
   </button>
 }

@@ -1,9 +1,12 @@
-// The challenges that have been passed in this browser.
+// The challenges that have been passed in this browser, and the best pass of each.
 import storage
+import ./best { best_in, bests_after }
 import ./challenge { Challenge }
+import ./entry { Entry, read_entries }
 import ./readable
 
 live passed = storage.slot<List<Challenge>>("passed", [], from_text: readable.list<Challenge>)
+live bests = storage.slot<List<Entry>>("bests", [], from_text: read_entries)
 
 pub live is_complete = Challenge.all.all(challenge => has_passed(challenge))
 
@@ -19,3 +22,7 @@ fn add_medal(edit medals: List<Challenge>, earned: Challenge) {
 
   if not medals.has(earned) { medals.push(earned) }
 }
+
+pub fn best_of(challenge: Challenge) -> Entry? { best_in(@bests.value, challenge) }
+
+pub fn keep_bests(tests: [Entry]) { @bests.change(it => it = bests_after(it, tests)) }

@@ -22,6 +22,11 @@ pub fn run_trials(tab: BrowserTab) {
   expect becomes_true(10s, () => tab.count(css(".score")) == 1)
 }
 
+pub fn follow_link(tab: BrowserTab, design: Str) {
+  tab.visit("/?design={design}")
+  tab.set_frame_rate(4)
+}
+
 pub fn text_of(tab: BrowserTab, selector: Str) -> Text { tab.texts(css(selector)).join(" | ") }
 
 pub fn number_at(tab: BrowserTab, selector: Str, attribute: Str) -> F64 {

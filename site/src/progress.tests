@@ -1,0 +1,75 @@
+import json
+import test_tabs { BrowserTab, css, open_tab, wait }
+import ./steps { follow_link, open_design, run_trials, text_of }
+
+with test_tabs
+
+fn best_shown(tab: BrowserTab) -> Text { text_of(tab, ".best p") }
+
+fn has_no_best(tab: BrowserTab) -> Bool { not text_of(tab, ".brief").contains("best") }
+
+fn pass_of_thirty(number: Int, pan: Int, on_time: Int) -> Entry {
+  Entry {
+    number,
+    challenge: :about_thirty,
+    design: "AAAAAB-BBBBBP-{pan}",
+    on_time,
+    is_passed: true,
+  }
+}
+
+fn finish_thirty_tests(tab: BrowserTab) {
+  follow_link(tab, "PPPPPP-1")
+  for _ in 0..30 {
+    tab.press("t")
+    wait(3s)
+  }
+
+  expect not (tab.stored(:local, "logbook") else "").contains("AAAAAB")
+}
+
+test "the highest pass outlasts another tab's lower one, thirty more tests and a reload" {
+  set_time_limit(10m)
+  (tab, other) = (open_design("AAAAAB-BBBBBP-97"), open_tab("/"))
+  other.set_frame_rate(4)
+  expect has_no_best(tab)
+  run_trials(tab)
+  expect best_shown(tab) == "Your best: {text_of(tab, ".score")}"
+
+  follow_link(tab, "AAAAAB-BBBBBC-CCCCCD-DDDDDP-76")
+  run_trials(tab)
+  highest = "Your best: {text_of(tab, ".score")}"
+  run_trials(other)
+  expect text_of(other, ".outcome") == "Passed." and best_shown(other) == highest
+  other.close()
+
+  finish_thirty_tests(tab)
+  tab.reload()
+  expect best_shown(tab) == highest
+  tab.click("Restore your best")
+  expect tab.count(css(".tray")) == 4 and tab.is_visible("76 dice")
+  tab.click("Undo")
+  expect tab.stored(:local, "design") == `"PPPPPP-1"` and tab.is_visible("1 die")
+}
+
+test "a high score that breaks the condition is no challenge's best" {
+  tab = open_design("AAAAAB-BBBBBC-CCCCCD-DDDDDP-76")
+  tab.click("Three trays")
+  run_trials(tab)
+  expect text_of(tab, ".score").cut('%').0.to_float() is some(score) and score > 80.0
+  expect has_no_best(tab) and tab.count(css(".medal")) == 0
+  tab.click("About thirty")
+  expect has_no_best(tab)
+}
+
+test "a tab that slept through a higher pass doesn't replace it, and can restore it in a run" {
+  tab = open_design("AAAAAB-BBBBBP-97")
+  higher: List<Entry> = [pass_of_thirty(1, 96, 499)]
+  tab.store(:local, "bests", json.encode(higher), is_heard: false)
+  run_trials(tab)
+  expect best_shown(tab) == "Your best: 99.8%"
+  tab.click("Skip to trials")
+  tab.click("Restore your best")
+  wait(5s)
+  expect tab.is_visible("96 dice") and tab.count(css(".chutes")) == 1
+}
