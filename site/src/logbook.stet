@@ -47,15 +47,25 @@ pub live rival_name = if @compared is some(row) {
   "One tray of sixes"
 }
 
+// An older version of the page, which may still be open in another tab, saved rows but no bests.
+task take_bests_from_rows {
+  restart on @entries.value
+
+  progress.keep_bests(@entries.value)
+}
+
 pub fn record(batch: Batch) {
-  @entries.change(it => {
+  // These include the test that's pushed out, which this tab may not have heard of.
+  tests = @entries.change(it => {
     // A save may hold any number, and the count starts over after the largest.
     number = (it.first()?.number else 0).checked_add(1) else 1
     it.insert(0, entry_for(batch, number))
+    all = copy it
     it.truncate(max_entries)
+    all
   })
 
-  progress.keep_bests(@entries.value)
+  progress.keep_bests(tests)
 }
 
 fn row_for(entry: Entry) -> Row? {

@@ -25,4 +25,9 @@ fn add_medal(edit medals: List<Challenge>, earned: Challenge) {
 
 pub fn best_of(challenge: Challenge) -> Entry? { best_in(@bests.value, challenge) }
 
-pub fn keep_bests(tests: [Entry]) { @bests.change(it => it = bests_after(it, tests)) }
+// It saves nothing unless one of these tests is a new best.
+pub fn keep_bests(tests: [Entry]) {
+  @bests.read_again()
+  if bests_after(@bests.value, tests) == @bests.value { return }
+  @bests.change(it => it = bests_after(it, tests))
+}

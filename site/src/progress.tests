@@ -29,7 +29,7 @@ fn finish_thirty_tests(tab: BrowserTab) {
 }
 
 test "the highest pass outlasts another tab's lower one, thirty more tests and a reload" {
-  set_time_limit(10m)
+  set_time_limit(240s)
   (tab, other) = (open_design("AAAAAB-BBBBBP-97"), open_tab("/"))
   other.set_frame_rate(4)
   expect has_no_best(tab)
@@ -72,4 +72,37 @@ test "a tab that slept through a higher pass doesn't replace it, and can restore
   tab.click("Restore your best")
   wait(5s)
   expect tab.is_visible("96 dice") and tab.count(css(".chutes")) == 1
+}
+
+test "an old medal takes its best from the logbook, and keeps it after the rows have gone" {
+  set_time_limit(120s)
+  tab = open_design("PPPPPP-1")
+  rows: List<Entry> = [
+    pass_of_thirty(3, 96, 451), pass_of_thirty(2, 97, 451), pass_of_thirty(1, 96, 430),
+  ]
+  tab.store(:local, "passed", `["about_thirty","clockwork"]`, is_heard: false)
+  tab.store(:local, "logbook", json.encode(rows), is_heard: false)
+  for has_played_on in [false, true] {
+    if has_played_on { finish_thirty_tests(tab) }
+    tab.reload()
+    expect best_shown(tab) == "Your best: 90.2%"
+    tab.click("Restore your best")
+    expect tab.is_visible("97 dice")
+  }
+
+  tab.click(css("[role=tab]", text: "Clockwork"))
+  expect has_no_best(tab) and text_of(tab, "[role=tab]:has(.medal)") == "About thirty | Clockwork"
+}
+
+test "an old pass counts even if the tab first meets its row by pushing it out" {
+  tab = open_design("PPPPPP-1")
+  full = List.filled_by(30, index => Entry {
+    ..pass_of_thirty(30 - index, 97, 451),
+    is_passed: index == 29,
+  })
+
+  tab.store(:local, "logbook", json.encode(full), is_heard: false)
+  run_trials(tab)
+  tab.reload()
+  expect best_shown(tab) == "Your best: 90.2%"
 }
