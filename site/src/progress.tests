@@ -106,3 +106,17 @@ test "an old pass counts even if the tab first meets its row by pushing it out" 
   tab.reload()
   expect best_shown(tab) == "Your best: 90.2%"
 }
+
+test "a medal and a best outlast another tab's save that crossed with theirs" {
+  tab = open_design("AAAAAB-BBBBBP-97")
+  run_trials(tab)
+
+  // The other tab read these lists just before this one saved them, and writes them just after.
+  lower: List<Entry> = [pass_of_thirty(1, 96, 400)]
+  tab.store(:local, "logbook", json.encode(lower))
+  tab.store(:local, "bests", json.encode(lower))
+  tab.store(:local, "passed", `["clockwork"]`)
+  later = open_tab("/")
+  expect best_shown(later) == "Your best: {text_of(tab, ".score")}"
+  expect text_of(later, "[role=tab]:has(.medal)") == "About thirty | Clockwork"
+}
