@@ -120,3 +120,23 @@ test "a medal and a best outlast another tab's save that crossed with theirs" {
   expect best_shown(later) == "Your best: {text_of(tab, ".score")}"
   expect text_of(later, "[role=tab]:has(.medal)") == "About thirty | Clockwork"
 }
+
+test "whatever is written over a tab's pass, the higher score and every medal end up saved" {
+  set_time_limit(120s)
+  tab = open_design("AAAAAB-BBBBBP-97")
+  run_trials(tab)
+  own = json.decode<List<Entry>>(tab.stored(:local, "bests") else "")[0]
+  tab.store(:local, "logbook", "[]")
+  for challenge in Challenge.all {
+    for on_time in [own.on_time - 1, own.on_time + 1] {
+      other = Entry { ..own, challenge, on_time }
+      tab.store(:local, "bests", json.encode<List<Entry>>([other]))
+      tab.store(:local, "passed", json.encode<List<Challenge>>([challenge]))
+      kept = json.decode<List<Entry>>(tab.stored(:local, "bests") else "")
+      medals = json.decode<List<Challenge>>(tab.stored(:local, "passed") else "")
+      expect kept.has(own) == (challenge != :about_thirty or own.on_time > on_time)
+      expect kept.has(other) == (challenge != :about_thirty or on_time > own.on_time)
+      expect medals.has(:about_thirty) and medals.has(challenge)
+    }
+  }
+}
