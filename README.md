@@ -28,6 +28,7 @@ There are six challenges, each with a hint. The logbook keeps your last 30 tests
 - Each challenge keeps its best pass: the design and score of the passing test with the most trials on time. Only a higher pass of that challenge replaces it, so on a tie the earlier stays, and a test that didn't pass never counts.
 - The chosen challenge shows its best by its goal, with "Restore your best", which works as Restore does. A best outlasts reloads and any number of later tests, and tabs share it.
 - Nothing done on the page takes away a medal. One that was saved without a best takes it from that challenge's passing rows in the logbook, and keeps it after they've gone. With no such row, it has no best until the next pass.
+- If two tabs finish a test within milliseconds of each other, one row may be lost from the logbook. Each tab puts back its own medal and best.
 - Saved medals and scores that can be read are believed. A saved test, medal or set-aside design that can't be read is skipped, and dropped at the next save. The others are shown and kept.
 - A tab in which you've changed something keeps its own design and challenge through a reload. Any other opens on the latest that were saved.
 - A design is set aside when a link, an example, Restore, another tab or a later visit saves over it. Once the page has been opened again, Undo goes back through the last 100 of those.

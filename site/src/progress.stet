@@ -5,14 +5,36 @@ import ./challenge { Challenge }
 import ./entry { Entry, read_entries }
 import ./readable
 
-live passed = storage.slot<List<Challenge>>("passed", [], from_text: readable.list<Challenge>)
-live bests = storage.slot<List<Entry>>("bests", [], from_text: read_entries)
+live passed = storage.slot<List<Challenge>>(
+  "passed",
+  [],
+  from_text: readable.list<Challenge>,
+  on.outside_change: save_medals(),
+)
+
+live bests =
+  storage.slot<List<Entry>>("bests", [], from_text: read_entries, on.outside_change: save_bests())
+
+// Storage has no lock, so another tab's save can cross with this one's and write over it. These are
+// what this tab then puts back.
+var own_medals = List<Challenge>()
+var own_bests = List<Entry>()
 
 pub live is_complete = Challenge.all.all(challenge => has_passed(challenge))
 
 pub fn has_passed(challenge: Challenge) -> Bool { @passed.value.has(challenge) }
 
-pub fn mark_passed(challenge: Challenge) { @passed.change(it => add_medal(edit it, challenge)) }
+pub fn mark_passed(challenge: Challenge) {
+  add_medal(edit @own_medals, challenge)
+  @passed.read_again()
+  save_medals()
+}
+
+fn save_medals() {
+  for earned in @own_medals.filter(challenge => not has_passed(challenge)) {
+    @passed.change(it => add_medal(edit it, earned))
+  }
+}
 
 fn add_medal(edit medals: List<Challenge>, earned: Challenge) {
   // No medal is taken away, and no other comes with this one.
@@ -25,9 +47,15 @@ fn add_medal(edit medals: List<Challenge>, earned: Challenge) {
 
 pub fn best_of(challenge: Challenge) -> Entry? { best_in(@bests.value, challenge) }
 
-// It saves nothing unless one of these tests is a new best.
 pub fn keep_bests(tests: [Entry]) {
+  @own_bests = bests_after(@own_bests, tests)
   @bests.read_again()
-  if bests_after(@bests.value, tests) == @bests.value { return }
-  @bests.change(it => it = bests_after(it, tests))
+  save_bests()
+}
+
+fn save_bests() {
+  own = @own_bests
+  if bests_after(@bests.value, own) != @bests.value {
+    @bests.change(it => it = bests_after(it, own))
+  }
 }

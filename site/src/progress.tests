@@ -140,3 +140,13 @@ test "whatever is written over a tab's pass, the higher score and every medal en
     }
   }
 }
+
+test "when storage is full, a medal and a best still last for the visit" {
+  tab = open_design("AAAAAB-BBBBBP-97")
+  tab.set_storage_full(true)
+  run_trials(tab)
+  score = text_of(tab, ".score")
+  tab.type("Dice in the pan", "1")
+  run_trials(tab)
+  expect best_shown(tab) == "Your best: {score}" and tab.count(css(".medal")) == 1
+}
