@@ -21,5 +21,7 @@ section {
   justify-content: space-between;
 }
 
+.best p { margin: 0 }
+
 details, summary { min-height: 0; margin: 0; padding: 0; border: 0; font-size: 0.82rem }
 details p { margin: 0.25rem 0 0 }
