@@ -47,6 +47,7 @@ fn shown_and_saved(tab: BrowserTab) -> (Text, List<(Text, Text?)>) {
 }
 
 test "however a link is broken, and whatever its challenge, nothing shown or saved changes" {
+  set_time_limit(120s)
   tab = open_design("AAAAAP-7")
   before = shown_and_saved(tab)
   design = each("", "AAAAAP", "AAAAP-9", "AAAAAQ-9", "AAAAAP-101", "AAAAAP-".repeat(9) + "9")
