@@ -13,7 +13,7 @@ Link trays that pass dice along by the faces they roll, and make a hundred unrel
 2. **Run.** One run rattles through, and 500 quick trials follow.
 3. **See why.** The histogram sets your ringing times beside those of one tray retiring its sixes, and "Trials by shake" lists their counts. The chart below it shows how the pan fills, and follows each edit.
 
-There are six challenges, each with a hint. The logbook keeps your last 30 tests, to compare or restore, and the link button copies a design for a friend. Your work is saved in your browser.
+There are six challenges, each with a hint, and each keeps your best pass. The logbook keeps your last 30 tests, to compare or restore, and the link button copies a design for a friend. Your work is saved in your browser.
 
 ## The rules
 
@@ -29,7 +29,7 @@ There are six challenges, each with a hint. The logbook keeps your last 30 tests
 - The chosen challenge shows its best by its goal, with "Restore your best", which works as Restore does. A best outlasts reloads and any number of later tests, and tabs share it.
 - Nothing done on the page takes away a medal. One that was saved without a best takes it from that challenge's passing rows in the logbook, and keeps it after they've gone. With no such row, it has no best until the next pass.
 - If two tabs finish a test within milliseconds of each other, one row may be lost from the logbook. Each tab puts back its own medal and best.
-- Saved medals and scores that can be read are believed. A saved test, medal or set-aside design that can't be read is skipped, and dropped at the next save. The others are shown and kept.
+- Saved medals and scores that can be read are believed. A saved test, medal or set-aside design that can't be read is skipped, and dropped at the next save. The others are shown and kept, and the next test is numbered after the newest of them.
 - A tab in which you've changed something keeps its own design and challenge through a reload. Any other opens on the latest that were saved.
 - A design is set aside when a link, an example, Restore, another tab or a later visit saves over it. Once the page has been opened again, Undo goes back through the last 100 of those.
 - A link whose design can't be read says so, and changes nothing. One whose design is whole but whose challenge is unknown opens under the challenge that's chosen.
@@ -49,8 +49,9 @@ These hold for every design and every roll, of the calls that return. No proof s
 - **A design passes exactly when** it meets the challenge's condition, all 500 trials are in, and the required share are inside the window. Nothing passes unless most of its trials rang on shakes 20 to 40. Beyond that, the proof takes each window, share and condition from the table of challenges, whose entries are only tested (challenge.stet).
 - **Each shake's count in the histogram** is the number of trials that rang on it. Drawing the bars, and telling early from late, are only tested (tally.stet).
 - **Trials stay with their design and challenge.** Each trial adds one time to a batch, from one run of that batch's design. None carries over to another design or challenge, and a batch is judged by its own. That the verdict on the page shows the current batch is only tested (batch.stet).
-- **Whatever is pressed, a medal is only given for a batch that passed that very challenge,** and only a batch of 500 is logged. Adding a medal keeps the others and adds no more. That an earned medal is given, that a test is logged just once, and that nothing else writes the saved medals or rows, are only tested (app.stet, progress.stet).
-- **The logbook row that's made from a batch** has its design, challenge, score and result. Saving the rows, and putting their chutes into words, are only tested (logbook.stet).
+- **Whatever is pressed, a medal is only given for a batch that passed that very challenge,** and only a batch of 500 is logged. Adding a medal keeps the others and adds no more. That an earned medal is given, that a test is logged just once, and that nothing else writes the saved medals or rows, are only tested. So is putting back a medal that another tab wrote over (app.stet, progress.stet).
+- **The logbook row that's made from a batch** has its design, challenge, score and result. Saving the rows, and putting their chutes into words, are only tested (entry.stet, logbook.stet).
+- **Among the tests that are counted, a challenge's best is one that's recorded as a pass of that very challenge,** with the most trials on time, and the earliest on a tie. There's one whenever any of them passed it. Counting more tests leaves each best as it was, or replaces it with a higher pass of its challenge. That every finished test and old row is counted, in order, and saving, showing and restoring a best, are only tested (best.stet).
 - **A design's text reads back as that design.** Carrying it through a link or the browser's storage is only tested (notation.stet).
 
 ## What's only tested
@@ -61,6 +62,9 @@ Besides what's named above:
 - That each challenge has a solution whose exact odds beat its mark by four points.
 - That changing the design or the challenge abandons the test, and that the verdict is up just when all 500 trials are in. The `tested claim`s in experiment.stet check these after every event of every page test.
 - That no design is lost to a link, an example, a reload or a second tab, in drawn orders of those steps.
+- That unreadable entries cost no readable one, in each saved list, and that a refused link changes nothing.
+- Which events end a step of Undo, in drawn orders.
+- That each face is on its chute, inside the drawing and clear of the trays and other faces, in drawn machines of every size. Two crowded ones are also measured on the page.
 - That the page's 500 trials are separate, by how far its bars stray from the exact odds.
 - That a comparison ends when its row leaves the logbook, which is a `tested claim` in logbook.stet.
 - What the page shows and does. Page tests read back the dice, flags, marks on the trays' tabs, bars, curves, scores and logbook. They interrupt drags and runs, and interrupt trials by an edit, another challenge, Undo, Redo, Restore and a second tab.
@@ -78,7 +82,7 @@ It's all in site/src.
 
 | | |
 |-|-|
-| Rules | design, run, reach, tally, challenge, batch, odds, notation |
+| Rules | design, run, reach, tally, challenge, batch, entry, best, odds, notation, readable |
 | Geometry and words | layout, chutes, scene, wording |
 | State | workbench, saving, experiment, progress |
 | Views | app, brief, editor, board, cabinet, die, controls, results, histogram, filling, chart, guide |

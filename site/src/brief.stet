@@ -47,7 +47,9 @@ pub view Brief(...section) {
     if progress.best_of(workbench.challenge) is some(best) {
       <div class="best">
         <p>"Your best: " <strong>{wording.share_of_trials(best.on_time)}</strong></p>
-        <button class="small" on.click={logbook.restore(best.design, best.challenge)}>"Restore your best"</button>
+        <button class="small" on.click={logbook.restore(best.design, best.challenge)}>
+          "Restore your best"
+        </button>
       </div>
     }
     <details key={workbench.challenge}>

@@ -151,7 +151,11 @@ view RowButtons(row: Row) {
   >
     "Compare"
   </button>
-  <button class="small" aria-label="Restore test {row.number}" on.click={restore(row.design, row.challenge)}>
+  <button
+    class="small"
+    aria-label="Restore test {row.number}"
+    on.click={restore(row.design, row.challenge)}
+  >
     "Restore"
   </button>
 }
