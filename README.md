@@ -20,7 +20,7 @@ There are six challenges, each with a hint, and each keeps your best pass. The l
 - There are always exactly one hundred dice, and they start in tray A.
 - A shake rolls every die that's in a tray. None moves twice in a shake, and none leaves the pan.
 - The bell rings on the first shake that leaves enough dice in the pan. A run that's silent after 60 shakes is given up, and counts as late.
-- A design passes by the share of its 500 trials that ring inside the window, both ends included. Four challenges add a condition on the design. The exact odds are shown but decide nothing, so a borderline design can pass by luck, and retrying may earn a medal.
+- A design passes by the share of its 500 trials that ring inside the window, both ends included. A challenge may add conditions on the design. Each shows whether it's met, and the verdict names every unmet one. The exact odds are shown but decide nothing, so a borderline design can pass by luck, and retrying may earn a medal.
 - Any tray from which the bell can't be reached is flagged as soon as that's so. The design can still be run, since throwing dice away is a fair thing to try.
 - No face on a chute hides another. Each is on its own chute, inside the drawing and clear of the trays, and is the same size in every design.
 - Changing the design or the challenge abandons the test that's under way.
@@ -29,12 +29,44 @@ There are six challenges, each with a hint, and each keeps your best pass. The l
 - The chosen challenge shows its best by its goal, with "Restore your best", which works as Restore does. A best outlasts reloads and any number of later tests, and tabs share it.
 - Nothing done on the page takes away a medal. One that was saved without a best takes it from that challenge's passing rows in the logbook, and keeps it after they've gone. With no such row, it has no best until the next pass.
 - If two tabs finish a test within milliseconds of each other, one row may be lost from the logbook. Each tab puts back its own medal and best.
-- Saved medals and scores that can be read are believed. A saved test, medal or set-aside design that can't be read is skipped, and dropped at the next save. The others are shown and kept, and the next test is numbered after the newest of them.
+- Saved medals and scores that can be read are believed. A saved test, medal, own challenge or set-aside design that can't be read is skipped, and dropped at the next save. The others are shown and kept, and the next test is numbered after the newest of them.
 - A tab in which you've changed something keeps its own design and challenge through a reload. Any other opens on the latest that were saved.
 - A design is set aside when a link, an example, Restore, another tab or a later visit saves over it. Once the page has been opened again, Undo goes back through the last 100 of those.
-- A link whose design can't be read says so, and changes nothing. One whose design is whole but whose challenge is unknown opens under the challenge that's chosen.
+- A link whose design can't be read says so, and changes nothing. One whose design is whole but whose `challenge` is unknown opens under the challenge that's chosen.
 - Changes to the pan's count, with no verdict or other edit between them, are one step to undo.
 - Holding S hurries through a run. A held R, S or T never pauses a run or begins another.
+- The verdict gives the median whenever at least half of the trials rang. If over 5% were silent, it says how many, in place of the middle 90%.
+- "Near the bell" has the pan's chart show only ten dice on either side of the count, within 0 to 100. The curves are cut where they leave the chart. It's off whenever the page opens, and using it abandons no test.
+- The chosen challenge's name is never off the side of the screen. On a phone it stays at the top, and opens the list of them all.
+
+### Own challenges
+
+- A challenge is its terms, and they never change. They're whole numbers: a window within shakes 1 to 60, a share from 1% to 100%, and any mix of at most so many trays (1 to 7), the pan at one count (1 to 100), and no face staying in its tray.
+- A name has 1 to 24 characters once outer spaces are dropped, counted as Unicode code points. Names may repeat.
+- The form opens with the chosen challenge's terms and no name. A condition that's left blank isn't asked for. A bad field says what's wrong, and nothing is saved. Saving lists the challenge last and chooses it, leaving the design alone.
+- No two listed challenges have the same terms. Terms that are already listed, the six included, just choose that challenge under its present name, and the page says so.
+- At most twelve own challenges are listed. A form, a link or a Restore that would add a thirteenth says so, and changes nothing.
+- An own challenge has no hint. "Next challenge" and "You've rung all six bells!" count only the six, and only follow a pass of one of them.
+- A logbook row gives an own challenge's terms, and the name that it had at the time.
+- Removing a challenge moves every tab that had it chosen to About thirty, which abandons any test there. Its logbook rows stay.
+- A medal or a best belongs only to the exact terms that it was earned under. It returns whenever they do, by the form, a link or Restore, and the challenge then takes the name that came with them.
+- The list outlasts reloads, and tabs share it. If two tabs change it within milliseconds of each other, each puts back its own change. If that would add a thirteenth, its tab says so and drops it.
+
+### Links
+
+    /?design=AAAAAB-BBBBBP-97&challenge=clockwork
+    /?design=AAAAAB-BBBBBP-50&first=8&last=12&share=90&trays=2&name=Egg+timer
+    /?first=3&last=3&share=100&trays=3&pan=100&staying=no&name=Three+sharp
+
+| | |
+|-|-|
+| `design` | For each tray, where its faces 1 to 6 go, with P for the pan, and then the pan's count. "Copy this challenge" leaves it out, and such a link leaves the design alone. |
+| `challenge` | One of the six: `about_thirty`, `three_trays`, `last_die`, `restless`, `clockwork` or `first_die`. It's ignored if the link has any of the parts below. |
+| `first`, `last`, `share`, `name` | An own challenge needs all four. The name is encoded as in a web form. |
+| `trays`, `pan`, `staying=no` | Its conditions, if it has them. |
+
+- A challenge's link gives back exactly its name and terms. It adds or chooses the challenge as the form would, and brings no medal or score.
+- A link with a name or terms that the form would refuse says so and changes nothing, even if its design is whole. So does one that has only an unknown `challenge`.
 
 ## What's proved
 
