@@ -64,9 +64,11 @@ pub fn chance(share: F64) -> Text {
 pub fn share_of_trials(trials: Int) -> Text { percent(F64(trials) / F64(trial_count)) }
 
 pub fn spread(tally: Tally) -> Text {
+  silent = "{tally.silent_count()} trials were still silent after {max_shakes} shakes."
   match (tally.percentile(5), tally.percentile(50), tally.percentile(95)) {
     (some(low), some(median), some(high)) => "Median {median}. The middle 90%: {low} to {high}."
-    else => "{tally.silent_count()} trials were still silent after {max_shakes} shakes."
+    (_, some(median), _) => "Median {median}. {silent}"
+    else => silent
   }
 }
 

@@ -9,6 +9,17 @@ test "the middle 90% leaves out a twentieth of the trials at each end" {
   expect spread(tally) == "Median 25. The middle 90%: 3 to 48."
 }
 
+test "the median is given whenever at least half of the trials rang" {
+  (silent, expected) = each(
+    (25, "Median 25. The middle 90%: 3 to 48."),
+    (26, "Median 25. 26 trials were still silent after 60 shakes."),
+    (250, "Median 25. 250 trials were still silent after 60 shakes."),
+    (251, "251 trials were still silent after 60 shakes."),
+  )
+  rung = List.filled_by(500 - silent, trial => Shakes.of(trial / 10 + 1))
+  expect spread(Tally { times: rung + List<Shakes?>.filled(silent, none) }) == expected
+}
+
 test "a chance is never rounded to a certainty" {
   expect [0.0004, 0.5, 0.9996].map(chance) == ["under 0.1%", "50.0%", "over 99.9%"]
 }
