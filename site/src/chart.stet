@@ -8,11 +8,13 @@ pub const plot_top = 18.0
 pub const plot_bottom = 168.0
 pub const shake_width = 5.7
 
-pub fn x_of(shake: Int) -> F64 { (plot_left + shake_width * F64(shake)).round_to(1) }
+pub fn x_of(shake: Int) -> F64 { x_at(F64(shake)) }
 
-// `most` is the value at the top of the chart.
-pub fn y_of(value: F64, most: Int) -> F64 {
-  (plot_bottom - (plot_bottom - plot_top) * value / F64(most)).round_to(1)
+pub fn x_at(shakes: F64) -> F64 { (plot_left + shake_width * shakes).round_to(1) }
+
+// `most` is the value at the top of the chart, and `least` the one at its foot.
+pub fn y_of(value: F64, most: Int, least: Int = 0) -> F64 {
+  (plot_bottom - (plot_bottom - plot_top) * (value - F64(least)) / F64(most - least)).round_to(1)
 }
 
 // The points of a line that has a value for each shake, starting at shake 0.
@@ -20,7 +22,7 @@ pub fn points_of(values: [F64], most: Int) -> List<Text> {
   List.filled_by(values.size, shake => "{x_of(shake)},{y_of(values[shake], most)}")
 }
 
-pub view Chart(target: Target, most: Int, children: view(), ...svg) {
+pub view Chart(target: Target, most: Int, least: Int = 0, children: view(), ...svg) {
   live window_left = x_of(target.first) - shake_width / 2.0
   live window_width = shake_width * F64(target.last - target.first + 1)
 
@@ -36,9 +38,10 @@ pub view Chart(target: Target, most: Int, children: view(), ...svg) {
       "{target.first} to {target.last}"
     </text>
     for quarter in 0..=4 {
-      value = most * quarter / 4
-      <path class="rule" d="M{plot_left} {y_of(F64(value), most)}H{chart_width}"/>
-      <text class="amount" x={plot_left - 5.0} y={y_of(F64(value), most) + 4.0}>{value}</text>
+      value = least + (most - least) * quarter / 4
+      y = y_of(F64(value), most, least: least)
+      <path class="rule" d="M{plot_left} {y}H{chart_width}"/>
+      <text class="amount" x={plot_left - 5.0} y={y + 4.0}>{value}</text>
     }
     <text x={plot_left} y={plot_bottom + 15.0}>"shake"</text>
     for shake in 10..=max_shakes by 10 {

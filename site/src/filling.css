@@ -1,5 +1,8 @@
 section { display: grid; gap: 0.2rem }
 
+header { display: flex; flex-wrap: wrap; gap: 0 1rem; align-items: center; justify-content: space-between }
+label { font-size: 0.82rem }
+
 polyline { fill: none; stroke-linejoin: round; stroke-linecap: round }
 .band { fill: var(--hit); opacity: 0.22 }
 .average { stroke: var(--hit); stroke-width: 1.5 }

@@ -1,4 +1,4 @@
-import test_tabs { css }
+import test_tabs { css, wait }
 import ./steps { number_at, open_design, text_of }
 
 with test_tabs
@@ -41,4 +41,48 @@ test "a machine that loses half its dice is told to ask for fewer, unless the ch
   expect text_of(tab, ".crossing").ends_with(". Ask for fewer dice, or send more faces onward.")
   tab.click("The last die")
   expect text_of(tab, ".crossing").ends_with(". Send more faces onward.")
+}
+
+test "near the bell, the chart has ten dice on either side of the count, and no curve leaves it" {
+  tab = open_design("AAAAAB-BBBBBP-7")
+  expect not tab.is_checked("Near the bell")
+  tab.click("Near the bell")
+  for (pan, axis, bell_y) in [
+    ("1", "0 | 2 | 5 | 8 | 11", 154.4),
+    ("50", "40 | 45 | 50 | 55 | 60", 93.0),
+    ("100", "90 | 92 | 95 | 97 | 100", 18.0),
+  ] {
+    tab.type("Dice in the pan", pan)
+    tab.click("Skip to trials")
+    expect text_of(tab, "#filling .amount") == axis and number_at(tab, ".bell-line", "y1") == bell_y
+    for line in [".band", ".average", ".trace"] {
+      points = (tab.attribute(css(line), "points") else "").words().list()
+      expect points.size > 1
+      expect points.all(point => point.cut(',').1?.to_float() is some(y) and 18.0 <= y <= 168.0)
+    }
+  }
+
+  tab.click("Near the bell")
+  expect text_of(tab, "#filling .amount") == "0 | 25 | 50 | 75 | 100"
+}
+
+test "a curve that leaps over the chart in one shake is cut at both edges, and keeps its slope" {
+  tab = open_design("BBBBBB-PPPPPP-50")
+  tab.click("Near the bell")
+  tab.click("Skip to trials")
+
+  // It passes 40 dice at shake 1.4, and 60 at shake 1.6.
+  expect tab.attribute(css(".trace"), "points") == "38,168 39.1,18"
+  expect tab.attribute(css(".average"), "points") == "38,168 39.1,18"
+}
+
+test "the switch abandons neither the run nor its trials" {
+  tab = open_design("BBBBBB-PPPPPP-50")
+  tab.click("Run")
+  for _ in 0..6 {
+    wait(1s)
+    tab.click("Near the bell")
+  }
+
+  expect text_of(tab, ".timings dd") == "500 | 0 | 0" and tab.count(css(".chutes")) == 1
 }
