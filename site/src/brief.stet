@@ -26,22 +26,21 @@ pub view ChallengeTabs() {
 }
 
 pub view Brief(...section) {
-  live target = workbench.challenge.target
-  live condition = workbench.challenge.condition
-  live is_met = @condition.is_met_by(workbench.design)
+  live target = workbench.challenge.terms.target
 
   <section aria-label="The challenge" ...>
     <p class="goal">
       "Ring the bell on shake " <strong>"{@target.first} to {@target.last}"</strong> " in at least "
       <strong>"{@target.percent}%"</strong> " of trials."
     </p>
-    if wording.rule(@condition) is some(rule) {
-      <p class="condition" class.success={@is_met} class.danger={not @is_met}>
-        <Icon name={if @is_met { icons.circle_check } else { icons.circle_x }}/>
+    for condition in workbench.challenge.terms.conditions() key condition {
+      is_met = condition.is_met_by(workbench.design)
+      <p class="condition" class.success={is_met} class.danger={not is_met}>
+        <Icon name={if is_met { icons.circle_check } else { icons.circle_x }}/>
         <span class="sr-only">
-          if @is_met { "Met: " } else { "Not met: " }
+          if is_met { "Met: " } else { "Not met: " }
         </span>
-        {rule}
+        {wording.rule(condition)}
       </p>
     }
     if progress.best_of(workbench.challenge) is some(best) {

@@ -14,12 +14,12 @@ table solution(challenge: Challenge) -> Str {
 
 test "every challenge can be passed with room to spare, but not by the classic tray" {
   for challenge in Challenge.all {
-    needed = F64(challenge.target.percent) / 100.0
+    needed = F64(challenge.terms.target.percent) / 100.0
     machine = literal(solution(challenge))
-    expect challenge.condition.is_met_by(machine)
-    expect Odds(machine).on_time(challenge.target) > needed + 0.04
-    expect Odds(Design()).on_time(challenge.target) < needed - 0.1
-      or not challenge.condition.is_met_by(Design())
+    expect challenge.terms.unmet_by(machine).is_empty()
+    expect Odds(machine).on_time(challenge.terms.target) > needed + 0.04
+    expect Odds(Design()).on_time(challenge.terms.target) < needed - 0.1
+      or not challenge.terms.unmet_by(Design()).is_empty()
   }
 }
 

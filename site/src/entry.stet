@@ -11,7 +11,7 @@ pub Entry is Json
 
 pub fn entry_for(batch: Batch, number: Int) -> Entry {
   claim result.challenge == batch.challenge and notation.describes(result.design, batch.design)
-  claim result.on_time == batch.tally.inside(result.challenge.target)
+  claim result.on_time == batch.tally.inside(result.challenge.terms.target)
   claim result.is_passed == result.challenge.accepts(batch.design, batch.tally)
 
   Entry {

@@ -16,7 +16,7 @@ table timing_label(timing: Timing) -> Str {
 
 pub view Results() {
   live batch = experiment.batch
-  live target = @batch.challenge.target
+  live target = @batch.challenge.terms.target
 
   <section aria-label="Results">
     <header>
@@ -52,16 +52,16 @@ pub view Results() {
 }
 
 view Verdict(batch: Batch) {
-  live condition = batch.challenge.condition
-  live target = batch.challenge.target
+  live unmet = batch.challenge.terms.unmet_by(batch.design)
+  live target = batch.challenge.terms.target
 
   <strong class="score">{wording.share_of_trials(batch.on_time())}</strong>
   <p>
     <strong class="outcome">
       if batch.has_passed() {
         if progress.is_complete { "Passed. You've rung all six bells!" } else { "Passed." }
-      } else if not @condition.is_met_by(batch.design) and wording.rule(@condition) is some(rule) {
-        "This doesn't count. {rule}"
+      } else if not @unmet.is_empty() {
+        "This doesn't count. {@unmet.map(wording.rule).join(" ")}"
       } else {
         "Not yet: it needs {@target.percent}% on time."
       }

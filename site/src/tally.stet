@@ -3,8 +3,11 @@ import ./run { Shakes, max_shakes }
 
 pub const trial_count = 500
 
+pub type WindowEnd = Int where 1 <= it <= max_shakes
+pub type Percent = Int where 1 <= it <= 100
+
 // The bell should ring from shake `first` to shake `last`, in at least `percent` of the trials.
-pub data Target { first: Shakes, last: Shakes, percent: u8 }
+pub data Target { first: WindowEnd, last: WindowEnd, percent: Percent } where first <= last
 
 pub type Timing = early | on_time | late
 
@@ -34,7 +37,7 @@ pub fn Tally.passes(self, target: Target) -> Bool {
   // Silent trials count against a design, and a lucky start can't pass it.
   claim result == (@times.size == 500 and @inside(target) >= 5 * target.percent)
 
-  @is_complete() and @count(target, :on_time) * 100 >= trial_count * Int(target.percent)
+  @is_complete() and @count(target, :on_time) * 100 >= trial_count * target.percent
 }
 
 // How many trials rang on each shake, from shake 0 to the last.

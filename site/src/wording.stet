@@ -1,10 +1,10 @@
 // Sentences and names that depend on the design or its trials.
-import ./challenge { Condition }
 import ./design { Design, Place }
 import ./notation { letter }
 import ./odds { Odds }
 import ./run { max_shakes }
 import ./tally { Tally, trial_count }
+import ./terms { Condition, Terms }
 
 pub fn name_of(place: Place) -> Text {
   if place == :pan { "the pan" } else { "tray {letter(place)}" }
@@ -45,10 +45,9 @@ fn chutes_from(design: Design, from: Place) -> Text {
   "{letter(from)}: {if ways.is_empty() { "none" } else { ways.join("; ") }}"
 }
 
-pub fn rule(condition: Condition) -> Text? {
+pub fn rule(condition: Condition) -> Text {
   match condition {
-    :anything => none
-    :few_trays(most) => "Use at most {most} trays."
+    :few_trays(most) => "Use at most {most.with_noun("tray", "trays")}."
     :quota(quota) => "Set the pan to {quota.with_noun("die", "dice")}."
     :no_resting => "Let no face stay in its tray."
   }
@@ -73,9 +72,9 @@ pub fn spread(tally: Tally) -> Text {
 }
 
 // Says when the pan fills, and why that time is steady or not.
-pub fn crossing(odds: Odds, condition: Condition) -> Text {
+pub fn crossing(odds: Odds, terms: Terms) -> Text {
   shake = odds.typical_time()
-    else return "The pan usually isn't full after {max_shakes} shakes. {remedy(odds, condition)}"
+    else return "The pan usually isn't full after {max_shakes} shakes. {remedy(odds, terms)}"
   flow = odds.average_in_pan(shake) - odds.average_in_pan(shake - 1)
   moral = if flow < 1.0 {
     "That's a trickle, so the luck of a few dice decides the time."
@@ -89,8 +88,8 @@ pub fn crossing(odds: Odds, condition: Condition) -> Text {
 }
 
 // What to do about a pan that doesn't fill.
-fn remedy(odds: Odds, condition: Condition) -> Text {
-  fewest_allowed = if condition is :quota(quota) { quota } else { 1 }
+fn remedy(odds: Odds, terms: Terms) -> Text {
+  fewest_allowed = terms.quota else 1
   if odds.quantile_in_pan(max_shakes, 0.5) >= fewest_allowed {
     "Ask for fewer dice, or send more faces onward."
   } else {
