@@ -50,9 +50,9 @@ pub fn Batch.run_trial(edit self, edit rng: Rng) {
 }
 
 pub fn Batch.on_time(self) -> Int {
-  claim result == @tally.inside(@challenge.terms.target)
+  claim result == @tally.inside(@challenge.terms().target)
 
-  @tally.count(@challenge.terms.target, :on_time)
+  @tally.count(@challenge.terms().target, :on_time)
 }
 
 pub fn Batch.has_passed(self) -> Bool {

@@ -50,5 +50,18 @@ pub fn bests_after(bests: [Entry], tests: [Entry]) -> List<Entry> {
   }
 
   all = tests + bests
-  Challenge.all.filter_map(challenge => best_in(all, challenge))
+  challenges_in(bests + tests).filter_map(challenge => best_in(all, challenge))
+}
+
+// Each comes once, where it first appears. So bests keep their order, and two tabs that know the
+// same ones have nothing to save over each other.
+fn challenges_in(tests: [Entry]) -> List<Challenge> {
+  claim every entry in tests { result.has(entry.challenge) }
+
+  var found = List<Challenge>()
+  for entry in tests {
+    if not found.has(entry.challenge) { found.push(entry.challenge) }
+  }
+
+  found
 }

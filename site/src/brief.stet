@@ -1,7 +1,8 @@
 // The choice of challenge, and what the chosen one asks for.
 import icons { Icon }
 import widgets/tabs
-import ./challenge { Challenge, hint }
+import ./challenge { hint }
+import ./listing
 import ./logbook
 import ./progress
 import ./wording
@@ -12,28 +13,28 @@ pub view ChallengeTabs() {
     id="challenges"
     class="challenges"
     aria-label="Challenges"
-    items={Challenge.all}
-    selected={workbench.challenge}
-    on.select={workbench.choose(value)}
+    items={listing.all}
+    selected={workbench.chosen}
+    on.select={workbench.choose(value.challenge)}
   >
-    view label(challenge) {
-      if progress.has_passed(challenge) {
+    view label(listed) {
+      if progress.has_passed(listed.challenge) {
         <span class="medal" role="img" aria-label="Passed:"><Icon name={icons.bell_ring}/></span>
       }
-      {challenge.title}
+      {listed.name}
     }
   </tabs.Tabs>
 }
 
 pub view Brief(...section) {
-  live target = workbench.challenge.terms.target
+  live target = workbench.challenge.terms().target
 
   <section aria-label="The challenge" ...>
     <p class="goal">
       "Ring the bell on shake " <strong>"{@target.first} to {@target.last}"</strong> " in at least "
       <strong>"{@target.percent}%"</strong> " of trials."
     </p>
-    for condition in workbench.challenge.terms.conditions() key condition {
+    for condition in workbench.challenge.terms().conditions() key condition {
       is_met = condition.is_met_by(workbench.design)
       <p class="condition" class.success={is_met} class.danger={not is_met}>
         <Icon name={if is_met { icons.circle_check } else { icons.circle_x }}/>
@@ -51,9 +52,11 @@ pub view Brief(...section) {
         </button>
       </div>
     }
-    <details key={workbench.challenge}>
-      <summary>"Hint"</summary>
-      <p class="muted">{hint(workbench.challenge)}</p>
-    </details>
+    if hint(workbench.challenge) is some(advice) {
+      <details key={workbench.challenge}>
+        <summary>"Hint"</summary>
+        <p class="muted">{advice}</p>
+      </details>
+    }
   </section>
 }

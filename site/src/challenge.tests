@@ -10,16 +10,17 @@ table solution(challenge: Challenge) -> Str {
   :restless     => "BBBBBB-AAAAAC-DDDDDD-CCCCCP-72"
   :clockwork    => "AAAABB-BBBBCC-CCCCDD-DDDDEE-EEEEFF-FFFFGG-GGGGHH-HHHHHP-69"
   :first_die    => "AAAAAB-BBBBBC-BBBCCD-BBDDDE-EEEEEF-FFFFFG-EFFFFH-HHHHHP-1"
+  :own(_)       => panic("only the six have hints")
 }
 
 test "every challenge can be passed with room to spare, but not by the classic tray" {
-  for challenge in Challenge.all {
-    needed = F64(challenge.terms.target.percent) / 100.0
+  for challenge in the_six.map(it => it.challenge) {
+    needed = F64(challenge.terms().target.percent) / 100.0
     machine = literal(solution(challenge))
-    expect challenge.terms.unmet_by(machine).is_empty()
-    expect Odds(machine).on_time(challenge.terms.target) > needed + 0.04
-    expect Odds(Design()).on_time(challenge.terms.target) < needed - 0.1
-      or not challenge.terms.unmet_by(Design()).is_empty()
+    expect challenge.terms().unmet_by(machine).is_empty()
+    expect Odds(machine).on_time(challenge.terms().target) > needed + 0.04
+    expect Odds(Design()).on_time(challenge.terms().target) < needed - 0.1
+      or not challenge.terms().unmet_by(Design()).is_empty()
   }
 }
 
@@ -46,4 +47,28 @@ test "each challenge passes at its mark on either edge of its window, and not a 
   times = List.filled_by(500, trial => Shakes.of(if trial < on_time { edge } else { beyond }))
   expect challenge.is_passed_by(literal(solution(challenge)), Tally { times })
     == (on_time == needed)
+}
+
+test "the terms of one of the six are that challenge, and any difference makes an own one" {
+  challenge = the_six[each(0..6)].challenge
+  terms = challenge.terms()
+  expect Challenge.with_terms(terms) == challenge
+  expect Challenge.with_terms(Terms { ..terms, most_trays: 7 }) is :own(_)
+}
+
+test "the six are saved as they always were, and a save can't hold a copy of one" {
+  expect json.encode(Challenge.three_trays) == `"three_trays"`
+  expect json.try_decode<Challenge>(`{"own":{"target":{"first":25,"last":35,"percent":81}}}`)
+    is some(:own(_))
+  expect json.try_decode<Challenge>(`{"own":{"target":{"first":25,"last":35,"percent":80}}}`)
+    is none
+  expect json.try_decode<Challenge>(`{"own":{"target":{"first":35,"last":25,"percent":81}}}`)
+    is none
+}
+
+test "a silent run is late even in a window of all sixty shakes" {
+  ever = Challenge.with_terms(Terms { target: Target { first: 1, last: 60, percent: 1 } })
+  rung = each(0, 4, 5)
+  times = List<Shakes?>.filled(rung, 60) + List<Shakes?>.filled(500 - rung, none)
+  expect ever.is_passed_by(Design(), Tally { times }) == (rung == 5)
 }

@@ -26,7 +26,7 @@ pub view Filling() {
     <Chart
       id="filling"
       aria-label="Dice in the pan after each shake"
-      target={workbench.challenge.terms.target}
+      target={workbench.challenge.terms().target}
       most={@shown.most}
       least={@shown.least}
     >
@@ -43,7 +43,7 @@ pub view Filling() {
       <li class="key-average">"Average"</li>
       <li class="key-band">"9 runs in 10"</li>
     </ul>
-    <p class="crossing">{wording.crossing(workbench.odds, workbench.challenge.terms)}</p>
+    <p class="crossing">{wording.crossing(workbench.odds, workbench.challenge.terms())}</p>
   </section>
 }
 

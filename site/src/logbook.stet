@@ -55,11 +55,13 @@ task take_bests_from_rows {
 }
 
 pub fn record(batch: Batch) {
+  name = workbench.chosen.name
+
   // These include the test that's pushed out, which this tab may not have heard of.
   tests = @entries.change(it => {
     // A save may hold any number, and the count starts over after the largest.
     number = (it.first()?.number else 0).checked_add(1) else 1
-    it.insert(0, entry_for(batch, number))
+    it.insert(0, entry_for(batch, number, name))
     all = copy it
     it.truncate(max_entries)
     all
@@ -77,7 +79,7 @@ fn row_for(entry: Entry) -> Row? {
 
   claim if result is some(row) {
     row.challenge == entry.challenge
-      and row.title == entry.challenge.title
+      and row.title == entry.named().name
       and row.on_time == entry.on_time
       and row.is_passed == entry.is_passed
   }
@@ -86,7 +88,7 @@ fn row_for(entry: Entry) -> Row? {
   Row {
     number: entry.number,
     challenge: entry.challenge,
-    title: entry.challenge.title,
+    title: entry.named().name,
     design: entry.design,
     chutes: wording.chutes(design),
     quota: design.quota,

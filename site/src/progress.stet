@@ -1,7 +1,7 @@
 // The challenges that have been passed in this browser, and the best pass of each.
 import storage
 import ./best { best_in, bests_after }
-import ./challenge { Challenge }
+import ./challenge { Challenge, the_six }
 import ./entry { Entry, read_entries }
 import ./readable
 
@@ -20,7 +20,7 @@ live bests =
 var own_medals = List<Challenge>()
 var own_bests = List<Entry>()
 
-pub live is_complete = Challenge.all.all(challenge => has_passed(challenge))
+pub live is_complete = the_six.all(it => has_passed(it.challenge))
 
 pub fn has_passed(challenge: Challenge) -> Bool { @passed.value.has(challenge) }
 

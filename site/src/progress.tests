@@ -127,7 +127,7 @@ test "whatever is written over a tab's pass, the higher score and every medal en
   run_trials(tab)
   own = json.decode<List<Entry>>(tab.stored(:local, "bests") else "")[0]
   tab.store(:local, "logbook", "[]")
-  for challenge in Challenge.all {
+  for challenge in the_six.map(it => it.challenge) {
     for on_time in [own.on_time - 1, own.on_time + 1] {
       other = Entry { ..own, challenge, on_time }
       tab.store(:local, "bests", json.encode<List<Entry>>([other]))

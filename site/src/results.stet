@@ -16,7 +16,7 @@ table timing_label(timing: Timing) -> Str {
 
 pub view Results() {
   live batch = experiment.batch
-  live target = @batch.challenge.terms.target
+  live target = @batch.challenge.terms().target
 
   <section aria-label="Results">
     <header>
@@ -52,14 +52,14 @@ pub view Results() {
 }
 
 view Verdict(batch: Batch) {
-  live unmet = batch.challenge.terms.unmet_by(batch.design)
-  live target = batch.challenge.terms.target
+  live unmet = batch.challenge.terms().unmet_by(batch.design)
+  live target = batch.challenge.terms().target
 
   <strong class="score">{wording.share_of_trials(batch.on_time())}</strong>
   <p>
     <strong class="outcome">
       if batch.has_passed() {
-        if progress.is_complete { "Passed. You've rung all six bells!" } else { "Passed." }
+        if progress.is_complete and batch.challenge is not :own(_) { "Passed. You've rung all six bells!" } else { "Passed." }
       } else if not @unmet.is_empty() {
         "This doesn't count. {@unmet.map(wording.rule).join(" ")}"
       } else {

@@ -3,14 +3,14 @@ import browser
 import icons { Icon }
 import router
 import widgets/toasts
-import ./challenge { Challenge }
+import ./link { named_by, word_for }
 import ./notation
 import ./workbench
 
 task open_link {
   text = router.query("design") else return
   if notation.parse(text) is some(design) {
-    challenge = Challenge.from_name(router.query("challenge") else "") else workbench.challenge
+    challenge = named_by(router.query("challenge") else "")?.challenge else workbench.challenge
     workbench.open(design, challenge)
   } else {
     toasts.show("The design in that link couldn't be read.", kind: :error)
@@ -23,7 +23,8 @@ task open_link {
 action copy_link() {
   skip if running
 
-  query = "design={notation.write(workbench.design)}&challenge={workbench.challenge.name}"
+  var query = "design={notation.write(workbench.design)}"
+  if word_for(workbench.challenge) is some(word) { query.add("&challenge={word}") }
   link = "{window.location.origin}/?{query}"
   if await Clipboard.write(link) {
     toasts.show("A link to this design has been copied.", kind: :success)

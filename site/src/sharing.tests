@@ -51,8 +51,8 @@ test "however a link is broken, and whatever its challenge, nothing shown or sav
   tab = open_design("AAAAAP-7")
   before = shown_and_saved(tab)
   design = each("", "AAAAAP", "AAAAP-9", "AAAAAQ-9", "AAAAAP-101", "AAAAAP-".repeat(9) + "9")
-  for challenge in Challenge.all {
-    tab.visit("/?challenge={challenge.name}&design={design}")
+  for word in ["about_thirty", "three_trays", "last_die", "restless", "clockwork", "first_die"] {
+    tab.visit("/?challenge={word}&design={design}")
     expect tab.is_visible("The design in that link couldn't be read.")
     expect shown_and_saved(tab) == before
   }

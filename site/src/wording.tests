@@ -33,12 +33,12 @@ test "fewer dice are advised just when the challenge allows a count that would r
   if odds.typical_time() is none {
     for quota in 1..sketch.quota {
       design.set_quota(quota)
-      if challenge.terms.quota is some(fixed) and quota != fixed { continue }
+      if challenge.terms().quota is some(fixed) and quota != fixed { continue }
       would_help = would_help or Odds(design).typical_time() is not none
     }
   }
 
-  expect crossing(odds, challenge.terms).contains("fewer dice") == would_help
+  expect crossing(odds, challenge.terms()).contains("fewer dice") == would_help
 }
 
 test "a five and a six don't read as fifty-six" {

@@ -1,22 +1,27 @@
 // The design that's being worked on, and every way to change it.
-import ./challenge { Challenge }
+import ./challenge { Challenge, the_six }
 import ./chutes { lay_chutes }
 import ./design { Design, Face, Place, Quota, max_trays }
 import ./dragging
 import ./experiment
 import ./layout { Layout }
+import ./listing
 import ./odds { Odds }
 import ./reach
 import ./saving
 
 pub var design = saving.opening_design()
-pub var challenge = saving.opening_challenge()
+var picked = saving.opening_challenge()
 pub var selected_tray: Size = 0
 var history = saving.opening_history()
 
 // Whether the latest edit changed only the quota, and has had no verdict. A slider makes dozens of
 // those, and Undo takes them back together.
 var is_tuning = false
+
+// The chosen challenge is always one that's listed, under its present name.
+pub live chosen = listing.find(@picked) else the_six[0]
+pub live challenge = @chosen.challenge
 
 pub live layout = Layout(@design.trays.size)
 pub live chutes = lay_chutes(@design, @layout)
@@ -27,9 +32,9 @@ pub live can_remove_tray = @design.trays.size > 1
 pub live can_undo = @history.can_undo()
 pub live can_redo = @history.can_redo()
 
-pub fn choose(chosen: Challenge) {
-  if chosen == @challenge { return }
-  @challenge = chosen
+pub fn choose(wanted: Challenge) {
+  if wanted == @picked { return }
+  @picked = wanted
   saving.save(@design, @challenge)
   experiment.reset()
 }
@@ -48,8 +53,8 @@ pub fn load(other: Design) {
 }
 
 // Brings a design together with its challenge. Undo takes back only the design.
-pub fn open(other: Design, chosen: Challenge) {
-  choose(chosen)
+pub fn open(other: Design, wanted: Challenge) {
+  choose(wanted)
   load(other)
 }
 
