@@ -1,5 +1,8 @@
-// Designs for other tests to share.
+// Designs and challenges for other tests to share.
 import ./design { Design, Face, Place, Quota, max_trays }
+import ./draft { Draft }
+
+pub const egg_timer = Draft { name: "Egg timer", first: "8", last: "12", share: "90", trays: "2" }
 
 pub data Sketch { extra_trays: u8, chutes: List<(u8, Face, u8)>, quota: Quota }
 
