@@ -1,8 +1,16 @@
 // Designs and challenges for other tests to share.
+import ./challenge { Named }
 import ./design { Design, Face, Place, Quota, max_trays }
 import ./draft { Draft }
 
 pub const egg_timer = Draft { name: "Egg timer", first: "8", last: "12", share: "90", trays: "2" }
+
+// An own challenge, "Timer 5" for one, whose window is just that shake.
+pub fn timer(shake: Int) -> Draft {
+  Draft { name: "Timer {shake}", first: "{shake}", last: "{shake}", share: "50" }
+}
+
+pub fn named(typed: Draft) -> Named { typed.checked() else panic("not a challenge") }
 
 pub data Sketch { extra_trays: u8, chutes: List<(u8, Face, u8)>, quota: Quota }
 

@@ -1,0 +1,21 @@
+import ./samples { egg_timer, named, timer }
+
+test "terms that are listed keep their name, and a name may repeat" {
+  var roster = Roster()
+  expect roster.add(named(egg_timer)) == :added
+  expect roster.add(Named { ..named(egg_timer), name: "Soft egg" }) == :already_listed
+  expect roster.add(Named { name: "Mine", challenge: :three_trays }) == :already_listed
+  expect roster.add(Named { ..named(timer(5)), name: "Egg timer" }) == :added
+  expect roster.all()[5..].map(it => it.name) == ["The first die", "Egg timer", "Egg timer"]
+}
+
+test "a thirteenth has to wait until one is removed, and then goes last" {
+  var roster = Roster()
+  for shake in 1..=12 { expect roster.add(named(timer(shake))) == :added }
+  expect roster.add(named(timer(13))) == :full and roster.add(named(timer(3))) == :already_listed
+  roster.remove(:clockwork)
+  expect roster.all().size == 18
+  roster.remove(named(timer(3)).challenge)
+  expect roster.add(named(timer(13))) == :added
+  expect roster.own == [1, 2, 4, 5, 6, 7, 8, 9, 10, 11, 12, 13].map(shake => named(timer(shake)))
+}
