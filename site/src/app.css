@@ -14,9 +14,12 @@ main {
   margin-bottom: 1rem;
 }
 
+/* Only the six fit beside the title. */
+.masthead > :global([role="tablist"]:has(> :nth-child(7))) { order: 1; width: 100% }
+
 hgroup { flex: 1 }
 .alert { margin: 0 }
-.extras { display: flex }
+.extras { display: flex; align-items: center }
 h1 { font-size: 1.75rem; line-height: 1.1 }
 
 .bench {

@@ -10,6 +10,7 @@ import ./filling { Filling }
 import ./guide { Guide }
 import ./keys
 import ./logbook { Logbook }
+import ./making { NewChallengeButton, NewChallengeDialog }
 import ./progress
 import ./results { Results }
 import ./sharing { ShareButton }
@@ -35,7 +36,7 @@ view Page() {
         <p>"Make a hundred dice ring a bell after about thirty shakes."</p>
       </hgroup>
       <ChallengeTabs/>
-      <div class="extras"><ShareButton/><SoundButton/></div>
+      <div class="extras"><NewChallengeButton/><ShareButton/><SoundButton/></div>
     </header>
     <tabs.Panel id="challenges" class="bench">
       <Brief class="brief"/>
@@ -51,6 +52,7 @@ view Page() {
     </tabs.Panel>
     <Logbook class="below"/>
     <Guide class="below"/>
+    <NewChallengeDialog/>
     <toasts.ToastList/>
     <tooltips.Tooltips/>
   </main>

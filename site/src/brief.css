@@ -1,4 +1,5 @@
-.challenges { max-width: 100% }
+.challenges { flex-wrap: wrap; row-gap: 0; max-width: 100% }
+.title { white-space: pre-wrap; overflow-wrap: anywhere }
 .medal { display: inline-flex; color: var(--gold) }
 .medal :global(svg) { fill: currentColor }
 

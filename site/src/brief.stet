@@ -13,7 +13,7 @@ pub view ChallengeTabs() {
     id="challenges"
     class="challenges"
     aria-label="Challenges"
-    items={listing.all}
+    items={listing.roster.all()}
     selected={workbench.chosen}
     on.select={workbench.choose(value.challenge)}
   >
@@ -21,7 +21,7 @@ pub view ChallengeTabs() {
       if progress.has_passed(listed.challenge) {
         <span class="medal" role="img" aria-label="Passed:"><Icon name={icons.bell_ring}/></span>
       }
-      {listed.name}
+      <span class="title">{listed.name}</span>
     }
   </tabs.Tabs>
 }

@@ -1,6 +1,49 @@
-// The challenges that can be chosen in this browser.
-import ./challenge { Challenge, Named, the_six }
+// The challenges that can be chosen in this browser, which its tabs share.
+import json { Json, RawJson }
+import storage
+import widgets/toasts
+import ./challenge { Named }
+import ./readable
+import ./roster { Outcome, Roster }
 
-pub live all: List<Named> = the_six
+data Saved is Json { own: List<Named> = [] }
 
-pub fn find(challenge: Challenge) -> Named? { @all.first_where(it => it.challenge == challenge) }
+// The same, before its entries have been read.
+data RawSaved is Json { own: List<RawJson> = [] }
+
+live saved = storage.slot("challenges", Saved {}, from_text: read_saved)
+
+pub live roster = @saved.value.roster()
+
+fn read_saved(text: Str) -> Saved? {
+  json.decode_saved<Saved>(text) catch _ {
+    raw = try json.try_decode<RawSaved>(text)
+    Saved { own: readable.entries<Named>(raw.own) }
+  }
+}
+
+// A save may hold anything, so its entries go through the list's rules.
+fn Saved.roster(self) -> Roster {
+  var listed = Roster()
+  for named in @own { _ = listed.add(named) }
+  listed
+}
+
+pub fn add(named: Named) -> Outcome {
+  @saved.read_again()
+  var outcome = @roster.outcome_for(named.challenge)
+  if outcome == :added {
+    outcome = @saved.change(it => {
+      var changed = it.roster()
+      answer = changed.add(named)
+      it.own = changed.own
+      answer
+    })
+  }
+
+  if outcome == :full {
+    toasts.show("There's no room for “{named.name}”. Remove one of your twelve challenges first.", kind: :error)
+  }
+
+  outcome
+}

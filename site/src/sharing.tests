@@ -1,5 +1,5 @@
-import test_tabs { BrowserTab, open_tab }
-import ./steps { faces_on, open_design, text_of }
+import test_tabs { open_tab }
+import ./steps { faces_on, open_design, shown_and_saved, text_of }
 
 with test_tabs
 
@@ -38,12 +38,6 @@ test "a broken link leaves the challenge alone, also after a reload" {
   expect text_of(tab, ".goal").contains("25 to 35 in at least 80%") and tab.is_visible("7 dice")
   tab.reload()
   expect text_of(tab, ".goal").contains("25 to 35 in at least 80%") and tab.is_visible("7 dice")
-}
-
-fn shown_and_saved(tab: BrowserTab) -> (Text, List<(Text, Text?)>) {
-  shared = tab.stored_keys(:local).map(key => (key, tab.stored(:local, key)))
-  own = tab.stored_keys(:session).map(key => (key, tab.stored(:session, key)))
-  (text_of(tab, ".bench"), shared + own)
 }
 
 test "however a link is broken, and whatever its challenge, nothing shown or saved changes" {

@@ -1,5 +1,6 @@
 // Steps that the page tests share.
 import test_tabs { BrowserTab, becomes_true, css, open_tab }
+import ./draft { Draft }
 
 // Opens the page on a design, which is given in the notation.
 pub fn open_design(text: Str) -> BrowserTab {
@@ -31,4 +32,42 @@ pub fn text_of(tab: BrowserTab, selector: Str) -> Text { tab.texts(css(selector)
 
 pub fn number_at(tab: BrowserTab, selector: Str, attribute: Str) -> F64 {
   (tab.attribute(css(selector), attribute) else "").to_float() else panic("not a number")
+}
+
+// Fills in every field of the open form, and presses Save.
+pub fn save_form(tab: BrowserTab, typed: Draft) {
+  for (label, text) in [
+    ("Name", typed.name),
+    ("First shake", typed.first),
+    ("Last shake", typed.last),
+    ("% of trials", typed.share),
+    ("Most trays", typed.trays),
+    ("Pan's count", typed.pan),
+  ] {
+    tab.type(label, text)
+  }
+
+  if tab.is_checked("No face stays in its tray") != typed.no_resting { tab.click("No face stays in its tray") }
+  tab.click("Save")
+}
+
+pub fn make(tab: BrowserTab, typed: Draft) {
+  tab.click("New challenge")
+  save_form(tab, typed)
+}
+
+pub fn chosen_name(tab: BrowserTab) -> Text { text_of(tab, ".challenges [aria-selected=true]") }
+
+// The names that are listed after the six.
+pub fn own_names(tab: BrowserTab) -> List<Text> { tab.texts(css(".challenges [role=tab]"))[6..] }
+
+// Whether the chosen challenge shows a medal, and whether it shows a best.
+pub fn medal_and_best(tab: BrowserTab) -> (Bool, Bool) {
+  (tab.is_visible(css("[aria-selected=true] .medal")), tab.is_visible("Restore your best"))
+}
+
+pub fn shown_and_saved(tab: BrowserTab) -> (Text, List<(Text, Text?)>) {
+  shared = tab.stored_keys(:local).map(key => (key, tab.stored(:local, key)))
+  own = tab.stored_keys(:session).map(key => (key, tab.stored(:session, key)))
+  (text_of(tab, ".challenges, .bench"), shared + own)
 }

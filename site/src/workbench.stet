@@ -1,5 +1,6 @@
 // The design that's being worked on, and every way to change it.
-import ./challenge { Challenge, the_six }
+import widgets/toasts
+import ./challenge { Challenge, Named, the_six }
 import ./chutes { lay_chutes }
 import ./design { Design, Face, Place, Quota, max_trays }
 import ./dragging
@@ -20,7 +21,7 @@ var history = saving.opening_history()
 var is_tuning = false
 
 // The chosen challenge is always one that's listed, under its present name.
-pub live chosen = listing.find(@picked) else the_six[0]
+pub live chosen = listing.roster.find(@picked) else the_six[0]
 pub live challenge = @chosen.challenge
 
 pub live layout = Layout(@design.trays.size)
@@ -37,6 +38,16 @@ pub fn choose(wanted: Challenge) {
   @picked = wanted
   saving.save(@design, @challenge)
   experiment.reset()
+}
+
+// Chooses a challenge that was typed or sent, after listing it if it's new. Returns false, and
+// changes nothing, if there's no room for it.
+pub fn take_on(named: Named) -> Bool {
+  outcome = listing.add(named)
+  if outcome == :full { return false }
+  choose(named.challenge)
+  if outcome == :already_listed { toasts.show("Those terms are already listed, as “{@chosen.name}”.") }
+  true
 }
 
 pub fn select(tray: Size) { @selected_tray = tray }
