@@ -1,5 +1,6 @@
 import test_tabs { css, wait }
-import ./steps { open_design, run_trials, text_of }
+import ./draft { Draft }
+import ./steps { follow_link, make, medal_and_best, open_design, run_trials, text_of }
 
 with test_tabs
 
@@ -63,4 +64,44 @@ test "a medal for an unknown challenge is skipped, and the others are shown and 
   run_trials(tab)
   tab.reload()
   expect text_of(tab, "[role=tab]:has(.medal)") == "About thirty | Three trays"
+}
+
+test "each of three conditions is shown and named, and an own pass is none of the six bells" {
+  set_time_limit(120s)
+  tab = open_design("BBBBBB-CCCCCC-PPPPPP-DDDDDD-99")
+  five = `"three_trays","last_die","restless","clockwork","first_die"`
+  tab.store(:local, "passed", "[{five}]")
+  make(tab, Draft {
+    name: "Three sharp",
+    first: "3",
+    last: "3",
+    share: "100",
+    trays: "3",
+    pan: "100",
+    no_resting: true,
+  })
+
+  run_trials(tab)
+  (trays, pan, faces) =
+    ("Use at most 3 trays.", "Set the pan to 100 dice.", "Let no face stay in its tray.")
+  expect text_of(tab, ".score") == "100.0%" and medal_and_best(tab) == (false, false)
+  expect text_of(tab, ".outcome") == "This doesn't count. {trays} {pan} {faces}"
+  tab.click("One die more")
+  expect text_of(tab, ".condition") == "Not met: {trays} | Met: {pan} | Not met: {faces}"
+
+  follow_link(tab, "BBBBBB-CCCCCC-PPPPPP-100")
+  run_trials(tab)
+  expect text_of(tab, ".score, .outcome") == "100.0% | Passed."
+    and medal_and_best(tab) == (true, true)
+  tab.store(:local, "passed", "[{five},\"about_thirty\"]")
+  expect tab.count(css(".medal")) == 7 and text_of(tab, ".outcome") == "Passed."
+}
+
+test "no own challenge comes next after the sixth" {
+  set_time_limit(120s)
+  tab = open_design("AAAAAB-BBBBBC-BBBCCD-BBDDDE-EEEEEF-FFFFFG-EFFFFH-HHHHHP-1")
+  make(tab, Draft { name: "Seventh", first: "1", last: "2", share: "3" })
+  tab.click("The first die")
+  run_trials(tab)
+  expect text_of(tab, ".outcome") == "Passed." and not tab.is_visible("Next challenge")
 }

@@ -111,7 +111,7 @@ pub fn restore(design: Str, challenge: Challenge) {
 pub view Logbook(...section) {
   live columns = [
     column("number", "Test", width: 90),
-    column("title", "Challenge", width: 160),
+    column("title", "Challenge", width: 200),
     column("chutes", "Chutes", sortable: false),
     column("quota", "Pan", width: 80, numeric: true),
     column("on_time", "On time", width: 110, numeric: true),
@@ -131,6 +131,7 @@ pub view Logbook(...section) {
       view cell(row, field) {
         match field {
           "number" => "Test {row.number}"
+          "title" => <ChallengeCell row={row}/>
           "chutes" => <span class="chutes">{row.chutes}</span>
           "on_time" => "{wording.share_of_trials(row.on_time)}"
           "is_passed" => <span class="badge" class.success={row.is_passed}>
@@ -142,6 +143,14 @@ pub view Logbook(...section) {
       }
     </data_table.Table>
   </section>
+}
+
+// Names may repeat, so an own challenge has its terms too.
+view ChallengeCell(row: Row) {
+  <div class="title">
+    <div>{row.title}</div>
+    if row.challenge is :own(terms) { <small class="muted">{wording.summary(terms)}</small> }
+  </div>
 }
 
 view RowButtons(row: Row) {

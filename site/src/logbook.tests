@@ -1,6 +1,8 @@
 import json
 import test_tabs { BrowserTab, becomes_true, css, open_tab, role, wait }
-import ./steps { faces_on, open_design, run_trials, text_of }
+import ./draft { Draft }
+import ./samples { egg_timer }
+import ./steps { faces_on, make, open_design, run_trials, text_of }
 
 with test_tabs
 
@@ -139,4 +141,20 @@ test "a test with an unknown challenge is skipped, and the others are shown and 
   run_trials(tab)
   tab.reload()
   expect numbers(tab) == [4, 3, 1]
+}
+
+test "rows of own challenges that share a name are told apart by their terms" {
+  set_time_limit(120s)
+  tab = open_design("PPPPPP-1")
+  for typed in [egg_timer, Draft { ..egg_timer, trays: "1", pan: "40", no_resting: true }] {
+    make(tab, typed)
+    run_trials(tab)
+  }
+
+  tab.reload()
+  expect text_of(tab, "td .title div") == "Egg timer | Egg timer"
+  expect tab.texts(css("td small")) == [
+    "8 to 12, 90%, at most 1 tray, the pan at 40, no face staying",
+    "8 to 12, 90%, at most 2 trays",
+  ]
 }

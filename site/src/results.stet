@@ -59,7 +59,11 @@ view Verdict(batch: Batch) {
   <p>
     <strong class="outcome">
       if batch.has_passed() {
-        if progress.is_complete and batch.challenge is not :own(_) { "Passed. You've rung all six bells!" } else { "Passed." }
+        if progress.is_complete and batch.challenge is not :own(_) {
+          "Passed. You've rung all six bells!"
+        } else {
+          "Passed."
+        }
       } else if not @unmet.is_empty() {
         "This doesn't count. {@unmet.map(wording.rule).join(" ")}"
       } else {

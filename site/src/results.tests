@@ -1,7 +1,8 @@
 import test_tabs { BrowserTab, becomes_true, css, wait }
+import ./draft { Draft }
 import ./notation
 import ./odds { Odds }
-import ./steps { number_at, open_design, run_trials, text_of }
+import ./steps { follow_link, make, number_at, open_design, run_trials, text_of }
 
 with test_tabs
 
@@ -98,4 +99,19 @@ test "the bars stray from the odds no more than 500 separate trials would" {
 
   // Fair trials average 20, and go over 45 once in a thousand. Rolls that are reused multiply it.
   expect chi_squared < 45.0
+}
+
+test "silent trials are late even if the window is all sixty shakes, and leave the median" {
+  set_time_limit(120s)
+  tab = open_design("AAAAAA-1")
+  make(tab, Draft { name: "Ever", first: "1", last: "60", share: "1" })
+  run_trials(tab)
+  expect text_of(tab, ".timings dd") == "0 | 0 | 500"
+  expect text_of(tab, ".outcome") == "Not yet: it needs 1% on time."
+
+  follow_link(tab, "BBBPPP-BBBBBB-46")
+  run_trials(tab)
+  silent = 500 - trials_on(tab, 1)
+  expect text_of(tab, ".outcome, .long-run") == "Passed. | In the long run, 81.6% are on time."
+  expect text_of(tab, ".spread") == "Median 1. {silent} trials were still silent after 60 shakes."
 }

@@ -53,6 +53,20 @@ pub fn rule(condition: Condition) -> Text {
   }
 }
 
+// The terms in brief, as in "8 to 12, 90%, at most 2 trays".
+pub fn summary(terms: Terms) -> Text {
+  var text = "{terms.target.first} to {terms.target.last}, {terms.target.percent}%"
+  for condition in terms.conditions() {
+    text.add(match condition {
+      :few_trays(most) => ", at most {most.with_noun("tray", "trays")}"
+      :quota(quota) => ", the pan at {quota}"
+      :no_resting => ", no face staying"
+    })
+  }
+
+  text
+}
+
 fn percent(share: F64) -> Text { "{(share * 100.0).to_fixed(1)}%" }
 
 // Rounding mustn't turn a near certainty into a promise.
