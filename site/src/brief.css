@@ -22,6 +22,7 @@ section {
   justify-content: space-between;
 }
 
+.actions { display: flex; flex-wrap: wrap; margin: 0 -0.6rem -0.3rem }
 .best p { margin: 0 }
 
 details, summary { min-height: 0; margin: 0; padding: 0; border: 0; font-size: 0.82rem }

@@ -47,7 +47,7 @@ pub view Brief(...section) {
     if progress.best_of(workbench.challenge) is some(best) {
       <div class="best">
         <p>"Your best: " <strong>{wording.share_of_trials(best.on_time)}</strong></p>
-        <button class="small" on.click={logbook.restore(best.design, best.challenge)}>
+        <button class="small" on.click={logbook.restore(best.design, workbench.chosen)}>
           "Restore your best"
         </button>
       </div>
@@ -58,5 +58,12 @@ pub view Brief(...section) {
         <p class="muted">{advice}</p>
       </details>
     }
+    <div class="actions">
+      if workbench.challenge is :own(_) {
+        <button class="small ghost" on.click={workbench.remove_challenge()}>
+          <Icon name={icons.trash_2}/>"Remove this challenge"
+        </button>
+      }
+    </div>
   </section>
 }

@@ -2,7 +2,7 @@
 import json { Json, RawJson }
 import storage
 import widgets/toasts
-import ./challenge { Named }
+import ./challenge { Challenge, Named }
 import ./readable
 import ./roster { Outcome, Roster }
 
@@ -42,8 +42,19 @@ pub fn add(named: Named) -> Outcome {
   }
 
   if outcome == :full {
-    toasts.show("There's no room for “{named.name}”. Remove one of your twelve challenges first.", kind: :error)
+    toasts.show(
+      "There's no room for “{named.name}”. Remove one of your twelve challenges first.",
+      kind: :error,
+    )
   }
 
   outcome
+}
+
+pub fn remove(challenge: Challenge) {
+  @saved.change(it => {
+    var changed = it.roster()
+    changed.remove(challenge)
+    it.own = changed.own
+  })
 }

@@ -3,9 +3,10 @@ import fields
 import storage
 import extra/data_table { column }
 import ./batch { Batch }
-import ./challenge { Challenge }
+import ./challenge { Challenge, Name, Named }
 import ./design { Design }
 import ./entry { Entry, entry_for, read_entries }
+import ./listing
 import ./notation
 import ./odds { Odds }
 import ./progress
@@ -18,7 +19,7 @@ const max_entries = 30
 pub data Row {
   number: Int,
   challenge: Challenge,
-  title: Text,
+  title: Name,
   design: Text,
   chutes: Text,
   quota: Int,
@@ -102,9 +103,10 @@ fn toggle_comparison(row: Row) {
   Window.scroll_into_view("histogram")
 }
 
-// The design is a saved test's, so it has been read before.
-pub fn restore(design: Str, challenge: Challenge) {
-  workbench.open(notation.literal(design), challenge)
+// The design is a saved test's, so it has been read before. Its challenge may have been removed.
+pub fn restore(design: Str, named: Named) {
+  if listing.add(named) == :full { return }
+  workbench.open(notation.literal(design), named.challenge)
   Window.scroll_into_view("board")
 }
 
@@ -165,7 +167,7 @@ view RowButtons(row: Row) {
   <button
     class="small"
     aria-label="Restore test {row.number}"
-    on.click={restore(row.design, row.challenge)}
+    on.click={restore(row.design, Named { name: row.title, challenge: row.challenge })}
   >
     "Restore"
   </button>

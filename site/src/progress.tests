@@ -1,6 +1,6 @@
 import json
 import test_tabs { BrowserTab, css, open_tab, wait }
-import ./steps { follow_link, open_design, run_trials, text_of }
+import ./steps { finish_thirty_tests, follow_link, open_design, run_trials, text_of }
 
 with test_tabs
 
@@ -16,16 +16,6 @@ fn pass_of_thirty(number: Int, pan: Int, on_time: Int) -> Entry {
     on_time,
     is_passed: true,
   }
-}
-
-fn finish_thirty_tests(tab: BrowserTab) {
-  follow_link(tab, "PPPPPP-1")
-  for _ in 0..30 {
-    tab.press("t")
-    wait(3s)
-  }
-
-  expect not (tab.stored(:local, "logbook") else "").contains("AAAAAB")
 }
 
 test "the highest pass outlasts another tab's lower one, thirty more tests and a reload" {

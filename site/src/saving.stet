@@ -66,6 +66,12 @@ pub fn save(design: Design, challenge: Challenge) {
   @last_saved = design
 }
 
+// Keeps a removed challenge from being chosen by a reload, should its terms come back.
+pub fn forget(removed: Challenge) {
+  if @own_challenge.found == removed { @own_challenge.set(:about_thirty) }
+  if @latest_challenge.value == removed { @latest_challenge.set(:about_thirty) }
+}
+
 pub fn set_aside(design: Design) {
   text = notation.write(design)
   @earlier.change(it => {

@@ -1,5 +1,5 @@
 // Steps that the page tests share.
-import test_tabs { BrowserTab, becomes_true, css, open_tab }
+import test_tabs { BrowserTab, becomes_true, css, open_tab, wait }
 import ./draft { Draft }
 
 // Opens the page on a design, which is given in the notation.
@@ -70,4 +70,14 @@ pub fn shown_and_saved(tab: BrowserTab) -> (Text, List<(Text, Text?)>) {
   shared = tab.stored_keys(:local).map(key => (key, tab.stored(:local, key)))
   own = tab.stored_keys(:session).map(key => (key, tab.stored(:session, key)))
   (text_of(tab, ".challenges, .bench"), shared + own)
+}
+
+pub fn finish_thirty_tests(tab: BrowserTab) {
+  follow_link(tab, "PPPPPP-1")
+  for _ in 0..30 {
+    tab.press("t")
+    wait(3s)
+  }
+
+  expect not (tab.stored(:local, "logbook") else "").contains("AAAAAB")
 }

@@ -33,6 +33,15 @@ pub live can_remove_tray = @design.trays.size > 1
 pub live can_undo = @history.can_undo()
 pub live can_redo = @history.can_redo()
 
+// Another tab may remove the chosen challenge, now or before this one opened.
+task leave_removed_challenge {
+  run while @picked != @challenge
+
+  saving.forget(@picked)
+  @picked = @challenge
+  experiment.reset()
+}
+
 pub fn choose(wanted: Challenge) {
   if wanted == @picked { return }
   @picked = wanted
@@ -48,6 +57,11 @@ pub fn take_on(named: Named) -> Bool {
   choose(named.challenge)
   if outcome == :already_listed { toasts.show("Those terms are already listed, as “{@chosen.name}”.") }
   true
+}
+
+pub fn remove_challenge() {
+  listing.remove(@challenge)
+  choose(:about_thirty)
 }
 
 pub fn select(tray: Size) { @selected_tray = tray }

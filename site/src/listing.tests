@@ -1,0 +1,128 @@
+import test_tabs { BrowserTab, css, open_tab, wait }
+import ./draft { Draft }
+import ./samples { egg_timer, named, timer }
+import ./steps {
+  chosen_name, finish_thirty_tests, make, medal_and_best, open_design, own_names, run_trials,
+  shown_and_saved, text_of,
+}
+
+with test_tabs
+
+test "a removed challenge's medal and best return with its terms, under the name that they bring" {
+  set_time_limit(240s)
+  tab = open_design("AAAAAB-BBBBBP-50")
+  make(tab, egg_timer)
+  run_trials(tab)
+  best = "Your best: {text_of(tab, ".score")}"
+  tab.click("Remove this challenge")
+  expect chosen_name(tab) == "About thirty" and own_names(tab) == []
+  expect medal_and_best(tab) == (false, false) and not tab.is_visible("Remove this challenge")
+  make(tab, Draft { name: "Slow", first: "45", last: "55", share: "70" })
+  expect medal_and_best(tab) == (false, false)
+
+  tab.reload()
+  tab.click("Restore test 1")
+  expect own_names(tab) == ["Slow", "Egg timer"] and chosen_name(tab) == "Egg timer"
+  expect medal_and_best(tab) == (true, true) and text_of(tab, ".best p") == best
+
+  tab.click("Remove this challenge")
+  finish_thirty_tests(tab)
+  make(tab, Draft { ..egg_timer, name: "Soft egg" })
+  expect medal_and_best(tab) == (true, true) and text_of(tab, ".best p") == best
+  tab.click("Restore your best")
+  expect own_names(tab) == ["Slow", "Soft egg"] and tab.is_visible("50 dice")
+}
+
+test "a row keeps the name that it had, and restoring it renames nothing" {
+  set_time_limit(120s)
+  tab = open_design("PPPPPP-1")
+  make(tab, egg_timer)
+  run_trials(tab)
+  tab.click("Remove this challenge")
+  make(tab, Draft { ..egg_timer, name: "Soft egg" })
+  tab.click("Clockwork")
+  tab.click("Restore test 1")
+  expect own_names(tab) == ["Soft egg"] and chosen_name(tab) == "Soft egg"
+  expect text_of(tab, "td .title div") == "Egg timer"
+}
+
+test "every tab that had a removed challenge moves to About thirty, and abandons its test" {
+  set_time_limit(120s)
+  maker = open_design("AAAAAB-BBBBBP-97")
+  make(maker, egg_timer)
+  (remover, bystander) = (open_tab("/"), open_tab("/"))
+  bystander.click("Clockwork")
+  remover.click("One die fewer")
+  maker.click("Skip to trials")
+  wait(1s)
+  remover.click("Remove this challenge")
+  wait(5s)
+  expect [maker, remover, bystander].map(chosen_name)
+    == ["About thirty", "About thirty", "Clockwork"]
+  expect own_names(maker) == [] and maker.count(css(".bar, .medal, .chutes")) == 0
+
+  // Being moved isn't a change of the tab's own, so its design doesn't become the latest.
+  expect maker.is_visible("97 dice") and maker.stored(:local, "design") == `"AAAAAB-BBBBBP-96"`
+
+  make(remover, egg_timer)
+  expect chosen_name(maker) == "About thirty"
+  maker.reload()
+  expect chosen_name(maker) == "About thirty" and own_names(maker) == ["Egg timer"]
+}
+
+test "a tab that missed a removal opens on About thirty, and stays there when the terms return" {
+  tab = open_tab("/")
+  make(tab, egg_timer)
+  with_egg = tab.stored(:local, "challenges") else ""
+  tab.store(:local, "challenges", `{"own":[]}`, is_heard: false)
+  tab.reload()
+  expect chosen_name(tab) == "About thirty"
+  tab.store(:local, "challenges", with_egg)
+  expect chosen_name(tab) == "About thirty" and own_names(tab) == ["Egg timer"]
+}
+
+fn says_no_room(tab: BrowserTab, name: Str) -> Bool {
+  tab.is_visible("There's no room for “{name}”. Remove one of your twelve challenges first.")
+}
+
+test "two tabs fill one list, and nothing adds a thirteenth" {
+  set_time_limit(240s)
+  (tab, other) = (open_design("PPPPPP-1"), open_tab("/"))
+  make(tab, egg_timer)
+  run_trials(tab)
+  tab.click("Remove this challenge")
+  tab.click("One die more")
+  for shake in 1..=12 {
+    make(if shake % 2 == 0 { tab } else { other }, timer(shake))
+  }
+
+  twelve = List.filled_by(12, index => "Timer {index + 1}")
+  expect own_names(tab) == twelve and own_names(other) == twelve
+
+  before = shown_and_saved(tab)
+  make(tab, timer(13))
+  expect says_no_room(tab, "Timer 13") and tab.value("Name") == "Timer 13"
+  tab.click("Cancel")
+  tab.click("Restore test 1")
+  expect says_no_room(tab, "Egg timer") and shown_and_saved(tab) == before
+}
+
+test "an entry that's unreadable or repeated costs none of the others, and takes no room" {
+  set_time_limit(120s)
+  tab = open_tab("/")
+  whole = json.encode(Saved { own: List.filled_by(12, index => named(timer(index + 1))) })
+  for (good, bad) in [
+    (`"Timer 5"`, `""`),
+    (`"Timer 5"`, `" Timer 5"`),
+    (`"last":5,`, `"last":61,`),
+    (`"first":5,"last":5`, `"first":4,"last":4`),
+    (`"first":5,"last":5,"percent":50`, `"first":25,"last":35,"percent":80`),
+  ] {
+    tab.store(:local, "challenges", whole.replace(good, bad))
+    expect own_names(tab) == [1, 2, 3, 4, 6, 7, 8, 9, 10, 11, 12].map(shake => "Timer {shake}")
+  }
+
+  make(tab, egg_timer)
+  tab.reload()
+  expect own_names(tab).size == 12 and chosen_name(tab) == "Egg timer"
+}
