@@ -1,24 +1,34 @@
 // The challenges that can be chosen in this browser, which its tabs share.
 import json { Json, RawJson }
+import page
 import storage
 import widgets/toasts
 import ./challenge { Challenge, Named }
 import ./readable
 import ./roster { Outcome, Roster }
 
-data Saved is Json { own: List<Named> = [] }
+// `changes` has the id of each change that went into the list. That's how a tab tells a challenge
+// that was removed on purpose from one that was written over.
+data Saved is Json { own: List<Named> = [], changes: List<Text> = [] }
 
 // The same, before its entries have been read.
-data RawSaved is Json { own: List<RawJson> = [] }
+data RawSaved is Json { own: List<RawJson> = [], changes: List<RawJson> = [] }
 
-live saved = storage.slot("challenges", Saved {}, from_text: read_saved)
+type Change = add(Named) | remove(Challenge)
+
+live saved =
+  storage.slot("challenges", Saved {}, from_text: read_saved, on.outside_change: save_changes())
+
+// Storage has no lock, so another tab's save can cross with this one's and write over it. These are
+// what this tab then puts back, each with its id.
+var own_changes = List<(Text, Change)>()
 
 pub live roster = @saved.value.roster()
 
 fn read_saved(text: Str) -> Saved? {
   json.decode_saved<Saved>(text) catch _ {
     raw = try json.try_decode<RawSaved>(text)
-    Saved { own: readable.entries<Named>(raw.own) }
+    Saved { own: readable.entries<Named>(raw.own), changes: readable.entries<Text>(raw.changes) }
   }
 }
 
@@ -31,30 +41,44 @@ fn Saved.roster(self) -> Roster {
 
 pub fn add(named: Named) -> Outcome {
   @saved.read_again()
-  var outcome = @roster.outcome_for(named.challenge)
-  if outcome == :added {
-    outcome = @saved.change(it => {
-      var changed = it.roster()
-      answer = changed.add(named)
-      it.own = changed.own
-      answer
-    })
-  }
-
-  if outcome == :full {
-    toasts.show(
-      "There's no room for “{named.name}”. Remove one of your twelve challenges first.",
-      kind: :error,
-    )
-  }
-
+  save_changes()
+  outcome = @roster.outcome_for(named.challenge)
+  if outcome == :added { make_change(:add(named)) }
+  if outcome == :full { say_no_room(named) }
   outcome
 }
 
-pub fn remove(challenge: Challenge) {
-  @saved.change(it => {
-    var changed = it.roster()
-    changed.remove(challenge)
-    it.own = changed.own
-  })
+pub fn remove(challenge: Challenge) { make_change(:remove(challenge)) }
+
+fn make_change(change: Change) {
+  @own_changes.push((page.uuid(), change))
+  @saved.read_again()
+  save_changes()
+}
+
+fn save_changes() {
+  for (id, change) in @own_changes {
+    if @saved.value.changes.has(id) { continue }
+    if @saved.change(it => it.apply(id, change)) is some(left_out) { say_no_room(left_out) }
+  }
+}
+
+// Returns the challenge that there was no room for, if any.
+fn Saved.apply(edit self, id: Str, change: Change) -> Named? {
+  var listed = @roster()
+  @changes.push(id)
+  match change {
+    :add(named) => if listed.add(named) == :full { return named }
+    :remove(challenge) => listed.remove(challenge)
+  }
+
+  @own = listed.own
+  none
+}
+
+fn say_no_room(named: Named) {
+  toasts.show(
+    "There's no room for “{named.name}”. Remove one of your twelve challenges first.",
+    kind: :error,
+  )
 }

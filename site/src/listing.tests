@@ -126,3 +126,66 @@ test "an entry that's unreadable or repeated costs none of the others, and takes
   tab.reload()
   expect own_names(tab).size == 12 and chosen_name(tab) == "Egg timer"
 }
+
+fn saved_in(tab: BrowserTab) -> Saved {
+  json.decode<Saved>(tab.stored(:local, "challenges") else "\{}")
+}
+
+// Another tab read the list just before this one's last save, and writes its own change just after.
+fn cross(tab: BrowserTab, take stale: Saved, change: Change) {
+  _ = stale.apply("other {stale.changes.size}", change)
+  tab.store(:local, "challenges", json.encode(stale))
+}
+
+test "an addition and a removal each outlast another tab's save that crossed with theirs" {
+  set_time_limit(120s)
+  tab = open_design("AAAAAB-BBBBBP-50")
+  make(tab, egg_timer)
+  tab.click("Skip to trials")
+  cross(tab, Saved {}, :add(named(timer(1))))
+  wait(3s)
+  expect chosen_name(tab) == "Egg timer" and medal_and_best(tab) == (true, true)
+  expect saved_in(tab).own == [named(timer(1)), named(egg_timer)]
+
+  stale = saved_in(tab)
+  tab.click("Remove this challenge")
+  cross(tab, stale, :add(named(timer(2))))
+  expect own_names(open_tab("/")) == ["Timer 1", "Timer 2"]
+}
+
+test "when two tabs add a twelfth at once, the one that loses says so" {
+  tab = open_tab("/")
+  eleven = Saved { own: List.filled_by(11, index => named(timer(index + 1))) }
+  tab.store(:local, "challenges", json.encode(eleven))
+  make(tab, egg_timer)
+  cross(tab, eleven, :add(named(timer(12))))
+  expect says_no_room(tab, "Egg timer") and chosen_name(tab) == "About thirty"
+  expect saved_in(tab).own == eleven.own + [named(timer(12))]
+
+  tab.click("Timer 1")
+  tab.click("Remove this challenge")
+  expect own_names(tab).size == 11
+}
+
+test "a tab that slept through a removal doesn't bring that challenge back" {
+  tab = open_tab("/")
+  make(tab, egg_timer)
+  var later = saved_in(tab)
+  _ = later.apply("other", :remove(named(egg_timer).challenge))
+  tab.store(:local, "challenges", json.encode(later), is_heard: false)
+  make(tab, timer(1))
+  expect own_names(tab) == ["Timer 1"] and chosen_name(tab) == "Timer 1"
+}
+
+test "when storage is full, the list still lasts for the visit" {
+  set_time_limit(120s)
+  tab = open_tab("/")
+  make(tab, timer(1))
+  tab.set_storage_full(true)
+  for shake in [2, 3] { make(tab, timer(shake)) }
+  expect own_names(tab) == ["Timer 1", "Timer 2", "Timer 3"] and chosen_name(tab) == "Timer 3"
+  tab.click("Timer 1")
+  tab.click("Remove this challenge")
+  make(tab, timer(4))
+  expect own_names(tab) == ["Timer 2", "Timer 3", "Timer 4"]
+}
