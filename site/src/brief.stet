@@ -5,6 +5,7 @@ import ./challenge { hint }
 import ./listing
 import ./logbook
 import ./progress
+import ./sharing { CopyChallengeButton }
 import ./wording
 import ./workbench
 
@@ -59,6 +60,7 @@ pub view Brief(...section) {
       </details>
     }
     <div class="actions">
+      <CopyChallengeButton/>
       if workbench.challenge is :own(_) {
         <button class="small ghost" on.click={workbench.remove_challenge()}>
           <Icon name={icons.trash_2}/>"Remove this challenge"

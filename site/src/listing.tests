@@ -105,6 +105,18 @@ test "two tabs fill one list, and nothing adds a thirteenth" {
   tab.click("Cancel")
   tab.click("Restore test 1")
   expect says_no_room(tab, "Egg timer") and shown_and_saved(tab) == before
+  tab.visit("/?design=AAAAAP-9&first=13&last=13&share=50&name=Sent")
+  expect says_no_room(tab, "Sent") and shown_and_saved(tab) == before
+
+  tab.visit("/?design=AAAAAP-9&first=7&last=7&share=50&name=Sent")
+  expect chosen_name(tab) == "Timer 7" and tab.is_visible("9 dice")
+  tab.store(
+    :local,
+    "challenges",
+    (tab.stored(:local, "challenges") else "").replace(`"Timer 1"`, "1"),
+  )
+  tab.reload()
+  expect own_names(tab) == twelve[1..] and own_names(other) == twelve[1..]
 }
 
 test "an entry that's unreadable or repeated costs none of the others, and takes no room" {

@@ -1,33 +1,53 @@
-// Links that carry a design and its challenge.
+// Links that carry a challenge, with a design or without one.
 import browser
 import icons { Icon }
 import router
+import url
 import widgets/toasts
-import ./link { named_by, word_for }
+import ./challenge { the_six }
+import ./design { Design }
+import ./link { Sent, challenge_in, query_for }
 import ./notation
 import ./workbench
 
 task open_link {
-  text = router.query("design") else return
-  if notation.parse(text) is some(design) {
-    challenge = named_by(router.query("challenge") else "")?.challenge else workbench.challenge
-    workbench.open(design, challenge)
+  query = router.url.cut('#').0.cut('?').1 else return
+  sent = challenge_in(query)
+  if url.find_param(query, "design") is some(text) {
+    open_with_design(text, sent)
   } else {
-    toasts.show("The design in that link couldn't be read.", kind: :error)
+    match sent {
+      :nothing => return
+      :unknown | :refused => say_unreadable("challenge")
+      :challenge(named) => _ = workbench.take_on(named)
+    }
   }
 
-  // Otherwise a reload would put the link's design back over any later edits.
+  // Otherwise a reload would put the link's design and challenge back over any later changes.
   router.replace("/")
 }
 
-action copy_link() {
+fn open_with_design(text: Str, sent: Sent) {
+  design = notation.parse(text) else return say_unreadable("design")
+  match sent {
+    :nothing | :unknown => workbench.load(design)
+    :refused => say_unreadable("challenge")
+    :challenge(named) if the_six.has(named) => workbench.open(design, named.challenge)
+    :challenge(named) => if workbench.take_on(named) { workbench.load(design) }
+  }
+}
+
+fn say_unreadable(part: Str) {
+  toasts.show("The {part} in that link couldn't be read.", kind: :error)
+}
+
+action copy_link(design: Design?) {
   skip if running
 
-  var query = "design={notation.write(workbench.design)}"
-  if word_for(workbench.challenge) is some(word) { query.add("&challenge={word}") }
-  link = "{window.location.origin}/?{query}"
+  link = "{window.location.origin}/?{query_for(workbench.chosen, design)}"
+  subject = if design is none { "this challenge, without your design," } else { "this design" }
   if await Clipboard.write(link) {
-    toasts.show("A link to this design has been copied.", kind: :success)
+    toasts.show("A link to {subject} has been copied.", kind: :success)
   } else {
     toasts.show("This browser wouldn't copy the link, which is {link}", duration: 0s)
   }
@@ -38,8 +58,14 @@ pub view ShareButton() {
     class="ghost icon"
     aria-label="Copy a link"
     data-tip="Copy a link to this design"
-    on.click={copy_link()}
+    on.click={copy_link(workbench.design)}
   >
     <Icon name={icons.link}/>
+  </button>
+}
+
+pub view CopyChallengeButton() {
+  <button class="small ghost" on.click={copy_link(none)}>
+    <Icon name={icons.send}/>"Copy this challenge"
   </button>
 }

@@ -1,5 +1,10 @@
-import test_tabs { open_tab }
-import ./steps { faces_on, open_design, shown_and_saved, text_of }
+import test_tabs { BrowserTab, open_tab }
+import ./draft { Draft }
+import ./samples { egg_timer }
+import ./steps {
+  chosen_name, faces_on, make, medal_and_best, open_design, own_names, run_trials, shown_and_saved,
+  text_of,
+}
 
 with test_tabs
 
@@ -57,4 +62,66 @@ test "a whole design with an unknown challenge opens under the one that's chosen
   tab.click("Clockwork")
   tab.visit("/?design=PPPPPP-9&challenge=sundial")
   expect tab.is_visible("9 dice") and text_of(tab, ".goal").contains("29 to 31")
+}
+
+fn copy_by(tab: BrowserTab, button: Str) -> Text {
+  tab.click(button)
+  "/?{(tab.copied() else "").cut('?').1 else ""}"
+}
+
+test "a friend gets a challenge's exact name and terms, no medal, and a design only if it's sent" {
+  set_time_limit(120s)
+  tea = "Tea & <b>50%</b> #é?"
+  tab = open_design("AAAAAB-BBBBBP-50")
+  make(tab, Draft { ..egg_timer, name: tea })
+  run_trials(tab)
+  expect medal_and_best(tab) == (true, true)
+  (dare, answer) = (copy_by(tab, "Copy this challenge"), copy_by(tab, "Copy a link"))
+  expect not dare.contains("AAAAAB")
+
+  friend = open_tab("/?design=AAAAAP-7", browser: "friend")
+  for _ in 0..2 {
+    friend.visit(dare)
+    expect own_names(friend) == [tea] and chosen_name(friend) == tea
+    expect text_of(friend, ".goal, .condition") == text_of(tab, ".goal, .condition")
+    expect medal_and_best(friend) == (false, false) and friend.address() == "/"
+    expect faces_on(friend, "AP") == [6] and friend.is_visible("7 dice")
+  }
+
+  expect friend.is_visible("Those terms are already listed, as “{tea}”.")
+  friend.click("Clockwork")
+  before = shown_and_saved(friend)
+  friend.visit(answer.replace("last=12", "last=61"))
+  expect friend.is_visible("The challenge in that link couldn't be read.")
+  expect shown_and_saved(friend) == before
+
+  friend.visit(answer)
+  expect own_names(friend) == [tea] and chosen_name(friend) == tea
+  expect faces_on(friend, "BP") == [6] and friend.is_visible("50 dice")
+}
+
+test "one of the six can be sent without a design too" {
+  tab = open_design("PPPPPP-9")
+  tab.click("Restless")
+  friend = open_tab(copy_by(tab, "Copy this challenge"), browser: "friend")
+  expect chosen_name(friend) == "Restless"
+    and own_names(friend) == []
+    and friend.is_visible("100 dice")
+}
+
+test "a link with any bad part adds no challenge, and changes nothing" {
+  set_time_limit(120s)
+  tab = open_design("AAAAAP-7")
+  before = shown_and_saved(tab)
+  for (query, part) in [
+    ("design=AAAAAB-9&first=8&last=12&share=90&name=Egg", "design"),
+    ("design=PPPPPP-9&first=8&last=12&share=90&name=+++", "challenge"),
+    ("design=PPPPPP-9&first=8&last=12&share=90", "challenge"),
+    ("first=8&last=12&share=90&name={"x".repeat(25)}", "challenge"),
+    ("challenge=sundial", "challenge"),
+  ] {
+    tab.visit("/?{query}")
+    expect tab.is_visible("The {part} in that link couldn't be read.")
+    expect shown_and_saved(tab) == before
+  }
 }
