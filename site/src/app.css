@@ -53,6 +53,25 @@ h1 { font-size: 1.75rem; line-height: 1.1 }
   .alert { grid-column: 1 / -1 }
 }
 
+/* This is the width at which the look shows what's narrow-only. */
+@media (width <= 48rem) {
+  .masthead { margin-bottom: 0.25rem }
+
+  .phone-bar {
+    position: sticky;
+    top: 0;
+    z-index: 5;
+    display: flex;
+    gap: 0.5rem;
+    margin-bottom: 0.25rem;
+    padding-block: 0.5rem;
+    background: var(--paper);
+  }
+
+  /* Whatever is scrolled into view has to clear that bar. */
+  :is(.bench, .below) :global(*) { scroll-margin-top: 5rem }
+}
+
 /* On a phone, the page reads in the order of the work: design, run, results. */
 @media (width < 44rem) {
   h1 { font-size: 1.5rem }

@@ -3,7 +3,7 @@ import widgets/toasts
 import widgets/tooltips
 import ./batch { Batch }
 import ./board { Board }
-import ./brief { Brief, ChallengeTabs }
+import ./brief { Brief, ChallengePicker, ChallengeTabs }
 import ./controls { Controls }
 import ./editor { Editor }
 import ./filling { Filling }
@@ -36,8 +36,9 @@ view Page() {
         <p>"Make a hundred dice ring a bell after about thirty shakes."</p>
       </hgroup>
       <ChallengeTabs/>
-      <div class="extras"><NewChallengeButton/><ShareButton/><SoundButton/></div>
+      <div class="extras"><NewChallengeButton class="wide-only"/><ShareButton/><SoundButton/></div>
     </header>
+    <div class="phone-bar narrow-only"><ChallengePicker/><NewChallengeButton/></div>
     <tabs.Panel id="challenges" class="bench">
       <Brief class="brief"/>
       <Editor class="editor"/>

@@ -1,5 +1,8 @@
 .challenges { flex-wrap: wrap; row-gap: 0; max-width: 100% }
 .title { white-space: pre-wrap; overflow-wrap: anywhere }
+.picker { flex: 1; min-width: 0; font-weight: 600 }
+.option { display: flex; flex-wrap: wrap; gap: 0 0.4rem; align-items: center; padding-block: 0.3rem }
+.option small { width: 100%; white-space: normal }
 .medal { display: inline-flex; color: var(--gold) }
 .medal :global(svg) { fill: currentColor }
 
@@ -13,6 +16,7 @@ section {
 
 .goal { font: 1.15rem / 1.25 var(--font-heading); font-variant-numeric: lining-nums }
 .condition { display: flex; gap: 0.35rem; align-items: center; font-weight: 600 }
+.condition + .condition { margin-top: 0 }
 
 .best {
   display: flex;

@@ -1,7 +1,8 @@
 // The choice of challenge, and what the chosen one asks for.
 import icons { Icon }
+import widgets/menus
 import widgets/tabs
-import ./challenge { hint }
+import ./challenge { Named, hint }
 import ./listing
 import ./logbook
 import ./progress
@@ -12,19 +13,44 @@ import ./workbench
 pub view ChallengeTabs() {
   <tabs.Tabs
     id="challenges"
-    class="challenges"
+    class="challenges wide-only"
     aria-label="Challenges"
     items={listing.roster.all()}
     selected={workbench.chosen}
     on.select={workbench.choose(value.challenge)}
   >
-    view label(listed) {
-      if progress.has_passed(listed.challenge) {
-        <span class="medal" role="img" aria-label="Passed:"><Icon name={icons.bell_ring}/></span>
-      }
-      <span class="title">{listed.name}</span>
-    }
+    view label(listed) { <Title named={listed}/> }
   </tabs.Tabs>
+}
+
+// This takes the tabs' place on a phone, where eighteen of them would fill the screen.
+pub view ChallengePicker() {
+  <menus.Select class="picker" popup_label="Challenges">
+    view label() {
+      <span class="sr-only">"Challenge: "</span>
+      <Title named={workbench.chosen}/>
+    }
+    for listed in listing.roster.all() key listed.challenge {
+      <menus.Option
+        selected={listed == workbench.chosen}
+        on.click={workbench.choose(listed.challenge)}
+      >
+        <span class="option">
+          <Title named={listed}/>
+          if listed.challenge is :own(terms) {
+            <small class="muted">{wording.summary(terms)}</small>
+          }
+        </span>
+      </menus.Option>
+    }
+  </menus.Select>
+}
+
+view Title(named: Named) {
+  if progress.has_passed(named.challenge) {
+    <span class="medal" role="img" aria-label="Passed:"><Icon name={icons.bell_ring}/></span>
+  }
+  <span class="title">{named.name}</span>
 }
 
 pub view Brief(...section) {

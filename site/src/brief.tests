@@ -1,5 +1,7 @@
-import test_tabs { css, wait }
+import json
+import test_tabs { BrowserTab, css, role, wait }
 import ./draft { Draft }
+import ./samples { named, timer }
 import ./steps { follow_link, make, medal_and_best, open_design, run_trials, text_of }
 
 with test_tabs
@@ -16,7 +18,7 @@ test "a pass earns a bell that lasts, and leads to the next challenge" {
 
   run_trials(tab)
   expect text_of(tab, ".long-run") == "In the long run, 68.1% are on time."
-  expect tab.count(css(".medal")) == 1 and not tab.is_visible("Next challenge")
+  expect tab.count(css("[role=tab] .medal")) == 1 and not tab.is_visible("Next challenge")
 }
 
 test "a design that keeps time but breaks the condition doesn't pass" {
@@ -52,7 +54,7 @@ test "the sixth medal joins the five that another tab earned during its trials" 
   wait(3s)
   expect text_of(tab, ".outcome") == "Passed. You've rung all six bells!"
   tab.reload()
-  expect tab.count(css(".medal")) == 6
+  expect tab.count(css("[role=tab] .medal")) == 6
 }
 
 test "a medal for an unknown challenge is skipped, and the others are shown and kept" {
@@ -94,7 +96,7 @@ test "each of three conditions is shown and named, and an own pass is none of th
   expect text_of(tab, ".score, .outcome") == "100.0% | Passed."
     and medal_and_best(tab) == (true, true)
   tab.store(:local, "passed", "[{five},\"about_thirty\"]")
-  expect tab.count(css(".medal")) == 7 and text_of(tab, ".outcome") == "Passed."
+  expect tab.count(css("[role=tab] .medal")) == 7 and text_of(tab, ".outcome") == "Passed."
 }
 
 test "no own challenge comes next after the sixth" {
@@ -104,4 +106,42 @@ test "no own challenge comes next after the sixth" {
   tab.click("The first die")
   run_trials(tab)
   expect text_of(tab, ".outcome") == "Passed." and not tab.is_visible("Next challenge")
+}
+
+fn is_in_view(tab: BrowserTab, selector: Str, width: Int) -> Bool {
+  box = tab.bounding_box(css(selector))
+  box.x >= 0.0 and box.x + box.width <= F64(width) and box.y >= 0.0 and box.y + box.height <= 667.0
+}
+
+test "with eighteen challenges of the widest names, the chosen one is in view on any screen" {
+  set_time_limit(240s)
+  tab = open_design("PPPPPP-1")
+  own = List.filled_by(12, index => named(Draft {
+    ..timer(index + 10),
+    name: "{"W".repeat(22)}{index + 10}",
+  }))
+
+  tab.store(:local, "challenges", "\{\"own\":{json.encode(own)}}")
+  tab.click(own[11].name)
+  run_trials(tab)
+  shown = ":is(.picker, .challenges [aria-selected=true]) .title"
+  for width in [1160, 769, 768, 320, 390] {
+    tab.resize(width, 667)
+    tab.hover(css("h1"))
+    if width == 390 { tab.reload() }
+    expect text_of(tab, shown) == own[11].name and is_in_view(tab, shown, width)
+    expect not tab.overflows_horizontally(css("html")) and tab.is_visible("New challenge")
+  }
+
+  tab.click(css(".picker"))
+  expect tab.texts(css("[role=option] .title")).size == 18
+  tab.click(role(:option, "The first die"))
+  tab.reload()
+  expect text_of(tab, shown) == "The first die" and is_in_view(tab, shown, 390)
+  expect text_of(tab, ".goal").contains("22 to 38")
+
+  // This scrolls far down the page.
+  tab.click("Restore test 1")
+  expect text_of(tab, shown) == own[11].name and is_in_view(tab, shown, 390)
+  expect not tab.bounding_box(css("#board")).overlaps(tab.bounding_box(css(".phone-bar")))
 }

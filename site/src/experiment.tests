@@ -144,7 +144,7 @@ test "Undo after a pass takes down the verdict, and keeps the medal and the row"
   expect tab.count(css(".verdict.passed")) == 1 and row.contains(" | 97 | ")
   tab.click("Undo")
   expect tab.count(css(".score, .verdict.passed")) == 0
-  expect text_of(tab, "td") == row and tab.count(css(".medal")) == 1
+  expect text_of(tab, "td") == row and tab.count(css("[role=tab] .medal")) == 1
 }
 
 test "another tab's design and challenge don't get into this one's medal or row" {

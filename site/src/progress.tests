@@ -138,5 +138,5 @@ test "when storage is full, a medal and a best still last for the visit" {
   score = text_of(tab, ".score")
   tab.type("Dice in the pan", "1")
   run_trials(tab)
-  expect best_shown(tab) == "Your best: {score}" and tab.count(css(".medal")) == 1
+  expect best_shown(tab) == "Your best: {score}" and tab.count(css("[role=tab] .medal")) == 1
 }
