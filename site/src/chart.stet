@@ -26,6 +26,9 @@ pub view Chart(target: Target, most: Int, least: Int = 0, children: view(), ...s
   live window_left = x_of(target.first) - shake_width / 2.0
   live window_width = shake_width * F64(target.last - target.first + 1)
 
+  // The label of a very early window stays clear of the scale's top number.
+  live label_middle = max(@window_left + @window_width / 2.0, plot_left + 14.0)
+
   <svg viewBox="0 0 {chart_width} {plot_bottom + 19.0}" role="img" ...>
     <rect
       class="window"
@@ -34,7 +37,7 @@ pub view Chart(target: Target, most: Int, least: Int = 0, children: view(), ...s
       width={@window_width}
       height={plot_bottom - plot_top}
     />
-    <text class="window-label" x={@window_left + @window_width / 2.0} y={plot_top - 5.0}>
+    <text class="window-label" x={@label_middle} y={plot_top - 5.0}>
       "{target.first} to {target.last}"
     </text>
     for quarter in 0..=4 {
