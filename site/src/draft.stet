@@ -49,6 +49,11 @@ pub fn Draft.checked(self) -> Named? {
   Named { name, challenge: Challenge.with_terms(terms) }
 }
 
+// Every name and all terms can be typed, and are then read as themselves.
+pub proof fn reads_back(named: Named) {
+  claim Draft(named.name, named.challenge.terms()).checked() == named
+}
+
 pub fn Draft.problem(self, field: Field) -> Text? {
   match field {
     :name if Name.of(unicode.trim(@name)) is none => "Give it a name of 1 to 24 characters."

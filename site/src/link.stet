@@ -20,25 +20,64 @@ table word_for(challenge: Challenge) -> Str? {
   :own(_)       => none
 }
 
+spec fn part_of(query: [u8], part: [u8]) -> List<u8>? {
+  url.params_of(query).first_where(param => param.name == part)?.value
+}
+
+// Whether the query has this value for the part, or leaves out a blank one.
+spec fn gives(query: [u8], part: [u8], value: [u8]) -> Bool {
+  if part_of(query, part) is some(found) { found == value } else { value.is_empty() }
+}
+
+spec fn carries(query: [u8], typed: Draft) -> Bool {
+  gives(query, "name", typed.name)
+    and gives(query, "first", typed.first)
+    and gives(query, "last", typed.last)
+    and gives(query, "share", typed.share)
+    and gives(query, "trays", typed.trays)
+    and gives(query, "pan", typed.pan)
+    and gives(query, "staying", if typed.no_resting { "no" } else { "" })
+}
+
 pub fn query_for(named: Named, design: Design?) -> Text {
+  // A challenge's link gives back exactly its name and terms, with a design or without one.
+  claim if named.challenge is :own(_) { challenge_in(result) == :challenge(named) }
+  claim if the_six.has(named) { challenge_in(result) == :challenge(named) }
+
   var query = ""
-  if design is some(machine) { add_param(edit query, "design", notation.write(machine)) }
+  if design is some(machine) { add_part(edit query, "design", notation.write(machine)) }
   if word_for(named.challenge) is some(word) {
-    add_param(edit query, "challenge", word)
-    return query
+    add_part(edit query, "challenge", word)
+  } else {
+    add_draft(edit query, Draft(named.name, named.challenge.terms()))
+    proof draft.reads_back(named)
   }
 
-  draft = Draft(named.name, named.challenge.terms())
-  add_param(edit query, "first", draft.first)
-  add_param(edit query, "last", draft.last)
-  add_param(edit query, "share", draft.share)
-  if draft.trays != "" { add_param(edit query, "trays", draft.trays) }
-  if draft.pan != "" { add_param(edit query, "pan", draft.pan) }
-  if draft.no_resting { add_param(edit query, "staying", "no") }
+  query
+}
+
+fn add_draft(edit query: Text, typed: Draft) {
+  proved require every part in own_parts { part_of(query, part) is none }
+  claim carries(query, typed)
+
+  add_part(edit query, "first", typed.first)
+  add_part(edit query, "last", typed.last)
+  add_part(edit query, "share", typed.share)
+  add_part(edit query, "trays", typed.trays)
+  add_part(edit query, "pan", typed.pan)
+  add_part(edit query, "staying", if typed.no_resting { "no" } else { "" })
 
   // This comes last, so that a link that was cut short is never read as easier terms.
-  add_param(edit query, "name", draft.name)
-  query
+  add_part(edit query, "name", typed.name)
+}
+
+fn add_part(edit query: Text, part: Str, value: Str) {
+  claim if part_of(old query, part) is none { gives(query, part, value) }
+  claim every other: List<u8> {
+    if other != part.bytes { part_of(query, other) == part_of(old query, other) }
+  }
+
+  if not value.is_empty() { add_param(edit query, part, value) }
 }
 
 pub fn challenge_in(query: Str) -> Sent {
@@ -51,6 +90,10 @@ pub fn challenge_in(query: Str) -> Sent {
 }
 
 fn draft_in(query: Str) -> Draft? {
+  claim every typed: Draft {
+    if carries(query, typed) { result == typed }
+  }
+
   staying = find_param(query, "staying") else ""
   if staying != "" and staying != "no" { return none }
   Draft {
@@ -62,10 +105,4 @@ fn draft_in(query: Str) -> Draft? {
     pan: find_param(query, "pan") else "",
     no_resting: staying == "no",
   }
-}
-
-// A challenge's link gives back exactly its name and terms, with a design or without one.
-pub proof fn reads_back(named: Named, design: Design?) {
-  require named.challenge is :own(_) or the_six.has(named)
-  claim challenge_in(query_for(named, design)) == :challenge(named)
 }

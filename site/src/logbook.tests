@@ -88,7 +88,8 @@ test "a saved test with the largest number doesn't stop the next from finishing"
 
   tab.store(:local, "logbook", json.encode<List<Entry>>([last]))
   run_trials(tab)
-  expect text_of(tab, "td").starts_with("Test 1 | About thirty") and tab.count(css("[role=tab] .medal")) == 1
+  expect text_of(tab, "td").starts_with("Test 1 | About thirty")
+    and tab.count(css("[role=tab] .medal")) == 1
 }
 
 test "Restore brings back the challenge too, which Compare, Undo and Redo leave alone" {

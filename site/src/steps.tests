@@ -47,7 +47,10 @@ pub fn save_form(tab: BrowserTab, typed: Draft) {
     tab.type(label, text)
   }
 
-  if tab.is_checked("No face stays in its tray") != typed.no_resting { tab.click("No face stays in its tray") }
+  if tab.is_checked("No face stays in its tray") != typed.no_resting {
+    tab.click("No face stays in its tray")
+  }
+
   tab.click("Save")
 }
 

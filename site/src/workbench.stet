@@ -55,7 +55,10 @@ pub fn take_on(named: Named) -> Bool {
   outcome = listing.add(named)
   if outcome == :full { return false }
   choose(named.challenge)
-  if outcome == :already_listed { toasts.show("Those terms are already listed, as “{@chosen.name}”.") }
+  if outcome == :already_listed {
+    toasts.show("Those terms are already listed, as “{@chosen.name}”.")
+  }
+
   true
 }
 
