@@ -1,6 +1,7 @@
 import random
 import test_tabs { BrowserTab, open_tab }
-import ./steps { open_design, run_trials, text_of }
+import ./samples { egg_timer, timer }
+import ./steps { make, own_names, open_design, run_trials, text_of }
 
 with test_tabs
 
@@ -108,6 +109,8 @@ const junk: List<Text> = [
   `{"number":7,"challenge":"sundial","design":"AAAAAP-5","on_time":500,"is_passed":true}`,
   `{"number":7,"challenge":"about_thirty","design":"AAAAAP-5","on_time":"all","is_passed":true}`,
   `{"number":7,"challenge":"about_thirty","design":"AAAAAB-5","on_time":500,"is_passed":true}`,
+  `{"own":{"target":{"first":9,"last":2,"percent":50}}}`,
+  `{"number":7,"challenge":{"own":{"target":{"first":1,"last":2,"percent":50}}},"design":"AAAAAP-5","on_time":500,"is_passed":true}`,
 ]
 
 // Every key whose saved text has a list, with that text.
@@ -120,10 +123,12 @@ test "in every saved list, unreadable entries neither hide the others nor take t
   set_time_limit(240s)
   earned = "td, .brief, [role=tab]:has(.medal)"
   tab = open_design("AAAAAB-BBBBBP-96")
+  make(tab, egg_timer)
+  tab.click("About thirty")
   tab.click("One die more")
   run_trials(tab)
   (shown, lists) = (text_of(tab, earned), saved_lists(tab))
-  expect lists.size >= 3
+  expect lists.size >= 4
 
   // There's more of it than any list has room for.
   filler = List<Text>.filled(100, junk.join(",")).join(",")
@@ -136,6 +141,8 @@ test "in every saved list, unreadable entries neither hide the others nor take t
   expect text_of(tab, earned) == shown and tab.is_enabled("Undo")
 
   // This adds to each list.
+  make(tab, timer(1))
+  expect own_names(tab) == ["Egg timer", "Timer 1"]
   tab.visit("/?design=AAAAAB-BBBBBC-CCCCCP-89&challenge=three_trays")
   run_trials(tab)
   for (key, text) in lists {
