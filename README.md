@@ -15,6 +15,8 @@ Link trays that pass dice along by the faces they roll, and make a hundred unrel
 
 There are six challenges, each with a hint, and each keeps your best pass. The logbook keeps your last 30 tests, to compare or restore, and the link button copies a design for a friend. Your work is saved in your browser.
 
+"New challenge" sets one of your own, such as a ten-shake timer. "Copy this challenge" gives a link that dares a friend to pass it, without your answer.
+
 ## The rules
 
 - There are always exactly one hundred dice, and they start in tray A.
@@ -29,6 +31,7 @@ There are six challenges, each with a hint, and each keeps your best pass. The l
 - The chosen challenge shows its best by its goal, with "Restore your best", which works as Restore does. A best outlasts reloads and any number of later tests, and tabs share it.
 - Nothing done on the page takes away a medal. One that was saved without a best takes it from that challenge's passing rows in the logbook, and keeps it after they've gone. With no such row, it has no best until the next pass.
 - If two tabs finish a test within milliseconds of each other, one row may be lost from the logbook. Each tab puts back its own medal and best.
+- A tab that's still running the page from before own challenges can't read their rows, medals or bests, and drops them when it saves that list. Only a tab that's still open puts its own medals and bests back.
 - Saved medals and scores that can be read are believed. A saved test, medal, own challenge or set-aside design that can't be read is skipped, and dropped at the next save. The others are shown and kept, and the next test is numbered after the newest of them.
 - A tab in which you've changed something keeps its own design and challenge through a reload. Any other opens on the latest that were saved.
 - A design is set aside when a link, an example, Restore, another tab or a later visit saves over it. Once the page has been opened again, Undo goes back through the last 100 of those.
@@ -65,7 +68,7 @@ There are six challenges, each with a hint, and each keeps your best pass. The l
 | `first`, `last`, `share`, `name` | An own challenge needs all four. The name is encoded as in a web form. |
 | `trays`, `pan`, `staying=no` | Its conditions, if it has them. |
 
-- A challenge's link gives back exactly its name and terms. It adds or chooses the challenge as the form would, and brings no medal or score.
+- A challenge's link gives back exactly its name and terms. It adds or chooses the challenge as the form would, and brings no medal or score. A design for one of the six opens without saying that it's already listed.
 - A link with a name or terms that the form would refuse says so and changes nothing, even if its design is whole. So does one that has only an unknown `challenge`.
 
 ## What's proved
@@ -78,11 +81,16 @@ These hold for every design and every roll, of the calls that return. No proof s
 - **In the visible run, each die moves once, by the face that it then shows.** A die in the pan keeps its face. Where it sits in its heap, and showing each shake in its turn, are only tested (scene.stet).
 - **A trial's time is the first shake that fills the pan,** by the rolls that the trial made. It's silent only if the pan still isn't full after shake 60. That the rolls are fair is only tested (run.stet).
 - **A tray is listed as a dead end exactly when no sequence of rolls,** of any length, takes a die from it to the pan. Drawing the flags from that list is only tested (reach.stet).
-- **A design passes exactly when** it meets the challenge's condition, all 500 trials are in, and the required share are inside the window. Nothing passes unless most of its trials rang on shakes 20 to 40. Beyond that, the proof takes each window, share and condition from the table of challenges, whose entries are only tested (challenge.stet).
+- **A design passes exactly when** it meets every condition of the challenge, all 500 trials are in, and the required share are inside the window. None of the six is passed unless most trials rang on shakes 20 to 40, and no challenge at all by a bell that never rang. Beyond that, the proof takes the six's terms from their table, whose entries are only tested. The conditions that are found unmet are exactly those that the design breaks, and showing them is only tested (challenge.stet, terms.stet).
+- **Two challenges are the same exactly when their terms are,** whatever they're called. So wherever a medal or a best is said below to belong to a challenge, it belongs to those exact terms (challenge.stet).
+- **No two listed challenges have the same terms, and at most twelve are your own.** New terms go last whenever there's room. Otherwise the list stays as it was, names and all. Removing one leaves the rest in their order. Saving the list, sharing it between tabs, and leaving the design alone at a refusal, are only tested (roster.stet).
+- **Any allowed name and terms can be typed, and are read as themselves.** What's typed is refused exactly when some field has a complaint. Which other texts are refused, and showing the complaints, are only tested (draft.stet).
+- **A link's query gives back exactly the challenge's name and terms,** with a design or without one. Carrying it through the clipboard and the address bar is only tested (link.stet).
+- **"Near the bell" covers just the counts within ten of the bell's,** from 0 to 100. Drawing that scale, and cutting the curves to it, are only tested (extent.stet).
 - **Each shake's count in the histogram** is the number of trials that rang on it. Drawing the bars, and telling early from late, are only tested (tally.stet).
 - **Trials stay with their design and challenge.** Each trial adds one time to a batch, from one run of that batch's design. None carries over to another design or challenge, and a batch is judged by its own. That the verdict on the page shows the current batch is only tested (batch.stet).
 - **Whatever is pressed, a medal is only given for a batch that passed that very challenge,** and only a batch of 500 is logged. Adding a medal keeps the others and adds no more. That an earned medal is given, that a test is logged just once, and that nothing else writes the saved medals or rows, are only tested. So is putting back a medal that another tab wrote over (app.stet, progress.stet).
-- **The logbook row that's made from a batch** has its design, challenge, score and result. Saving the rows, and putting their chutes into words, are only tested (entry.stet, logbook.stet).
+- **The logbook row that's made from a batch** has its design, challenge, score and result. Saving the rows, naming their challenges, and putting their chutes and terms into words, are only tested (entry.stet, logbook.stet).
 - **Among the tests that are counted, a challenge's best is one that's recorded as a pass of that very challenge,** with the most trials on time, and the earliest on a tie. There's one whenever any of them passed it. Counting more tests leaves each best as it was, or replaces it with a higher pass of its challenge. That every finished test and old row is counted, in order, and saving, showing and restoring a best, are only tested (best.stet).
 - **A design's text reads back as that design.** Carrying it through a link or the browser's storage is only tested (notation.stet).
 
@@ -91,10 +99,13 @@ These hold for every design and every roll, of the calls that return. No proof s
 Besides what's named above:
 
 - The exact odds, against the formula for one tray, and against trials of chains, loops and dead ends.
-- That each challenge has a solution whose exact odds beat its mark by four points.
+- That each of the six has a solution whose exact odds beat its mark by four points. An own challenge may have none.
 - That changing the design or the challenge abandons the test, and that the verdict is up just when all 500 trials are in. The `tested claim`s in experiment.stet check these after every event of every page test.
 - That no design is lost to a link, an example, a reload or a second tab, in drawn orders of those steps.
 - That unreadable entries cost no readable one, in each saved list, and that a refused link changes nothing.
+- That a change to the list outlasts a save that crosses with it, which the tests stage by writing to storage, and that a removal moves every tab off that challenge.
+- That the chosen challenge's name is in view, with eighteen listed, on screens from 320 pixels wide.
+- The median, and when it's given.
 - Which events end a step of Undo, in drawn orders.
 - That each face is on its chute, inside the drawing and clear of the trays and other faces, in drawn machines of every size. Two crowded ones are also measured on the page.
 - That the page's 500 trials are separate, by how far its bars stray from the exact odds.
@@ -114,15 +125,16 @@ It's all in site/src.
 
 | | |
 |-|-|
-| Rules | design, run, reach, tally, challenge, batch, entry, best, odds, notation, readable |
-| Geometry and words | layout, chutes, scene, wording |
-| State | workbench, saving, experiment, progress |
+| Rules | design, run, reach, tally, terms, challenge, roster, draft, batch, entry, best, odds, notation, link, readable |
+| Geometry and words | layout, chutes, scene, extent, wording |
+| State | workbench, saving, listing, experiment, progress |
 | Views | app, brief, editor, board, cabinet, die, controls, results, histogram, filling, chart, guide |
-| Features that have both | dragging, logbook, sharing, sound, keys |
+| Features that have both | dragging, logbook, making, sharing, sound, keys |
 
-The page uses Stet's look, icons, tabs, menus, tooltips, toasts, shortcuts, extra/undo and extra/data_table. It leaves out these:
+The page uses Stet's look, icons, tabs, menus, dialog, tooltips, toasts, shortcuts, extra/undo and extra/data_table. It leaves out these:
 
 - extra/sortable, because a drag here connects two things and reorders nothing.
 - extra/zoomable and extra/panes, because the whole machine always fits, and panning would compete with dragging a face.
-- widgets/dialog, because every edit can be undone, so nothing needs confirming.
+- widgets/combobox for choosing a challenge on a phone, because eighteen need no search, and the keyboard would cover them.
+- widgets/range_slider for a challenge's window, because terms are exact numbers, which are quicker to type.
 - extra/data_table for the grid of faces, which is six groups of radio buttons and not a table of records, and for "Trials by shake", which is just a list of the bars' captions.
