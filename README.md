@@ -15,7 +15,11 @@ Link trays that pass dice along by the faces they roll, and make a hundred unrel
 
 There are six challenges, each with a hint, and each keeps your best pass. The logbook keeps your last 30 tests, to compare or restore, and the link button copies a design for a friend. Your work is saved in your browser.
 
-"New challenge" sets one of your own, such as a ten-shake timer. "Copy this challenge" gives a link that dares a friend to pass it, without your answer.
+"New challenge" sets one of your own, such as a ten-shake timer, and "Edit this challenge" corrects it. "Copy this challenge" gives a link that dares a friend to pass it, without your answer.
+
+## Open questions
+
+- **Should a medal and a best follow a challenge to new terms?** The ticket for editing says that a correction keeps them. It also says that the earlier decisions stand, and one that must always hold is that they belong only to the exact terms that they were earned under. Otherwise someone could pass an easy challenge, and edit it into a hard one that shows a medal. So a renaming keeps them, and new terms leave them with the old terms, from which they can be had back.
 
 ## The rules
 
@@ -41,12 +45,13 @@ There are six challenges, each with a hint, and each keeps your best pass. The l
 - The verdict gives the median whenever at least half of the trials rang. If over 5% were silent, it says how many, in place of the middle 90%.
 - "Near the bell" has the pan's chart show only ten dice on either side of the count, within 0 to 100. The curves are cut where they leave the chart. It's off whenever the page opens, and using it abandons no test.
 - The chosen challenge's name is never off the side of the screen. On a phone it stays at the top, and opens the list of them all.
+- In a window of 1280 by 800, the chosen name, the whole machine and its three buttons are in view without scrolling, however many challenges are listed. The machine shrinks to make room for the list, and a very wide name is cut short there until it's chosen.
 
 ### Own challenges
 
-- A challenge is its terms, and they never change. They're whole numbers: a window within shakes 1 to 60, a share from 1% to 100%, and any mix of at most so many trays (1 to 7), the pan at one count (1 to 100), and no face staying in its tray.
+- A challenge is its terms, and they never change: an edit to them puts another challenge in its place. They're whole numbers: a window within shakes 1 to 60, a share from 1% to 100%, and any mix of at most so many trays (1 to 7), the pan at one count (1 to 100), and no face staying in its tray.
 - A name has 1 to 24 characters once outer spaces are dropped, counted as Unicode code points. Names may repeat.
-- The form opens with the chosen challenge's terms and no name. A condition that's left blank isn't asked for. A bad field says what's wrong, and nothing is saved. Saving lists the challenge last and chooses it, leaving the design alone.
+- "New challenge" opens the form with the chosen challenge's terms and no name. A condition that's left blank isn't asked for. A bad field says what's wrong, and nothing is saved. Saving lists the challenge last and chooses it, leaving the design alone.
 - No two listed challenges have the same terms. Terms that are already listed, the six included, just choose that challenge under its present name, and the page says so.
 - At most twelve own challenges are listed. A form, a link or a Restore that would add a thirteenth says so, and changes nothing.
 - An own challenge has no hint. "Next challenge" and "You've rung all six bells!" count only the six, and only follow a pass of one of them.
@@ -54,6 +59,16 @@ There are six challenges, each with a hint, and each keeps your best pass. The l
 - Removing a challenge moves every tab that had it chosen to About thirty, which abandons any test there. Its logbook rows stay.
 - A medal or a best belongs only to the exact terms that it was earned under. It returns whenever they do, by the form, a link or Restore, and the challenge then takes the name that came with them.
 - The list outlasts reloads, and tabs share it. If two tabs change it within milliseconds of each other, each puts back its own change. If that would add a thirteenth, its tab says so and drops it.
+
+### Editing one
+
+- "Edit this challenge" opens the form with an own challenge's name and terms. The six don't have it. Saving corrects it where it stands, even when twelve are listed, and it stays chosen.
+- An edit never changes the design, or any other listed challenge's name, terms or place. Logbook rows stay as they were written.
+- An edit that's refused or canceled changes nothing, and nor does saving with nothing changed.
+- A new name alone keeps the medal, the best, a test that's under way and a verdict. A test that finishes afterward has the new name. Other tabs that had the challenge chosen stay on it.
+- New terms abandon the test, and move other tabs that had the challenge chosen to About thirty. The medal and best stay with the old terms, and the form says so beforehand. They return when those terms do, which an edit can bring about too. Restore on a row of the old terms lists them again, last.
+- Terms that another listed challenge has just choose that one, as for a new challenge, and the page says so. The one that was being edited stays as it was.
+- If another tab has meanwhile removed the challenge or given it new terms, saving says so and changes nothing. If it has only renamed it, the later save wins. A tab that has to put back its edit follows these same rules.
 
 ### Links
 
