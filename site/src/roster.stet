@@ -14,6 +14,7 @@ pub type Roster { pub readonly own: List<Named> = [] }
   }
 
 pub type Outcome = added | already_listed | full
+pub type Correction = corrected | already_listed | not_listed
 
 pub fn Roster.new() -> Roster { Roster {} }
 
@@ -48,6 +49,38 @@ pub fn Roster.add(edit self, named: Named) -> Outcome {
   outcome = @outcome_for(named.challenge)
   if outcome == :added { @own.push(named) }
   outcome
+}
+
+// What correcting an own challenge would come to.
+pub fn Roster.correction_for(self, was: Challenge, now: Challenge) -> Correction {
+  if not @own.any(listed => listed.challenge == was) { return :not_listed }
+  if now != was and @find(now) is not none { :already_listed } else { :corrected }
+}
+
+pub fn Roster.correct(edit self, was: Challenge, now: Named) -> Correction {
+  spec is_own = any listed in old @own { listed.challenge.terms() == was.terms() }
+  spec is_taken = now.challenge.terms() != was.terms() and (old self).has_terms_of(now.challenge)
+  claim (result == :corrected) == (is_own and not is_taken)
+  claim (result == :already_listed) == (is_own and is_taken)
+  claim if result != :corrected { identical(self, old self) }
+
+  // It's corrected where it stands.
+  claim @own.size == old @own.size
+  claim every place, listed in old @own {
+    if result == :corrected and listed.challenge == was { @own[place] == now }
+  }
+
+  // Whatever comes of it, no other challenge is renamed, given new terms, moved or dropped.
+  claim every place, listed in old @own {
+    if listed.challenge.terms() != was.terms() { @own[place] == listed }
+  }
+
+  correction = @correction_for(was, now.challenge)
+  if correction == :corrected {
+    @own = @own.map(listed => if listed.challenge == was { now } else { listed })
+  }
+
+  correction
 }
 
 pub fn Roster.remove(edit self, challenge: Challenge) {

@@ -19,3 +19,25 @@ test "a thirteenth has to wait until one is removed, and then goes last" {
   expect roster.add(named(timer(13))) == :added
   expect roster.own == [1, 2, 4, 5, 6, 7, 8, 9, 10, 11, 12, 13].map(shake => named(timer(shake)))
 }
+
+test "a correction keeps its place in a full list, and frees the terms that it had" {
+  var roster = Roster()
+  for shake in 1..=12 { _ = roster.add(named(timer(shake))) }
+  renamed = Named { ..named(timer(1)), name: "Timer 2" }
+  expect roster.correct(renamed.challenge, renamed) == :corrected
+  expect roster.correct(named(timer(5)).challenge, named(timer(20))) == :corrected
+  expect roster.correct(named(timer(12)).challenge, named(timer(5))) == :corrected
+  expect roster.own[0] == renamed
+  expect roster.own[1..] == [2, 3, 4, 20, 6, 7, 8, 9, 10, 11, 5].map(shake => named(timer(shake)))
+}
+
+test "only a listed own challenge is corrected, and never to another's terms" {
+  var roster = Roster()
+  (egg, five, six) = (named(egg_timer), named(timer(5)), named(timer(6)))
+  for listed in [egg, five] { _ = roster.add(listed) }
+  expect roster.correct(egg.challenge, Named { ..five, name: "Mine" }) == :already_listed
+  expect roster.correct(egg.challenge, Named { ..egg, challenge: :clockwork }) == :already_listed
+  expect roster.correct(:clockwork, six) == :not_listed
+  expect roster.correct(six.challenge, six) == :not_listed
+  expect roster.own == [egg, five]
+}
