@@ -10,7 +10,7 @@ import ./filling { Filling }
 import ./guide { Guide }
 import ./keys
 import ./logbook { Logbook }
-import ./making { NewChallengeButton, NewChallengeDialog }
+import ./making { ChallengeDialog, NewChallengeButton }
 import ./progress
 import ./results { Results }
 import ./sharing { ShareButton }
@@ -53,7 +53,7 @@ view Page() {
     </tabs.Panel>
     <Logbook class="below"/>
     <Guide class="below"/>
-    <NewChallengeDialog/>
+    <ChallengeDialog/>
     <toasts.ToastList/>
     <tooltips.Tooltips/>
   </main>

@@ -5,6 +5,7 @@ import widgets/tabs
 import ./challenge { Named, hint }
 import ./listing
 import ./logbook
+import ./making { EditChallengeButton }
 import ./progress
 import ./sharing { CopyChallengeButton }
 import ./wording
@@ -88,6 +89,7 @@ pub view Brief(...section) {
     <div class="actions">
       <CopyChallengeButton/>
       if workbench.challenge is :own(_) {
+        <EditChallengeButton/>
         <button class="small ghost" on.click={workbench.remove_challenge()}>
           <Icon name={icons.trash_2}/>"Remove this challenge"
         </button>

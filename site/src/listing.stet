@@ -5,7 +5,7 @@ import storage
 import widgets/toasts
 import ./challenge { Challenge, Named }
 import ./readable
-import ./roster { Outcome, Roster }
+import ./roster { Correction, Outcome, Roster }
 
 // `changes` has the id of each change that went into the list. That's how a tab tells a challenge
 // that was removed on purpose from one that was written over.
@@ -14,7 +14,7 @@ data Saved is Json { own: List<Named> = [], changes: List<Text> = [] }
 // The same, before its entries have been read.
 data RawSaved is Json { own: List<RawJson> = [], changes: List<RawJson> = [] }
 
-type Change = add(Named) | remove(Challenge)
+type Change = add(Named) | correct(was: Named, now: Named) | remove(Challenge)
 
 live saved =
   storage.slot("challenges", Saved {}, from_text: read_saved, on.outside_change: save_changes())
@@ -44,8 +44,17 @@ pub fn add(named: Named) -> Outcome {
   save_changes()
   outcome = @roster.outcome_for(named.challenge)
   if outcome == :added { make_change(:add(named)) }
-  if outcome == :full { say_no_room(named) }
+  if outcome == :full { complain(no_room(named)) }
   outcome
+}
+
+pub fn correct(was: Named, now: Named) -> Correction {
+  @saved.read_again()
+  save_changes()
+  correction = @roster.correction_for(was.challenge, now.challenge)
+  if correction == :corrected { make_change(:correct(was, now)) }
+  if correction == :not_listed { complain(no_longer_listed(was)) }
+  correction
 }
 
 pub fn remove(challenge: Challenge) { make_change(:remove(challenge)) }
@@ -59,16 +68,21 @@ fn make_change(change: Change) {
 fn save_changes() {
   for (id, change) in @own_changes {
     if @saved.value.changes.has(id) { continue }
-    if @saved.change(it => it.apply(id, change)) is some(left_out) { say_no_room(left_out) }
+    if @saved.change(it => it.apply(id, change)) is some(complaint) { complain(complaint) }
   }
 }
 
-// Returns the challenge that there was no room for, if any.
-fn Saved.apply(edit self, id: Str, change: Change) -> Named? {
+// Returns what to say if the change can no longer be made.
+fn Saved.apply(edit self, id: Str, change: Change) -> Text? {
   var listed = @roster()
   @changes.push(id)
   match change {
-    :add(named) => if listed.add(named) == :full { return named }
+    :add(named) => if listed.add(named) == :full { return no_room(named) }
+    :correct(was, now) => match listed.correct(was.challenge, now) {
+      :corrected => {}
+      :already_listed => return "Another tab has just listed those terms, so “{was.name}” wasn't changed."
+      :not_listed => return no_longer_listed(was)
+    }
     :remove(challenge) => listed.remove(challenge)
   }
 
@@ -76,9 +90,12 @@ fn Saved.apply(edit self, id: Str, change: Change) -> Named? {
   none
 }
 
-fn say_no_room(named: Named) {
-  toasts.show(
-    "There's no room for “{named.name}”. Remove one of your twelve challenges first.",
-    kind: :error,
-  )
+fn no_room(named: Named) -> Text {
+  "There's no room for “{named.name}”. Remove one of your twelve challenges first."
 }
+
+fn no_longer_listed(named: Named) -> Text {
+  "Another tab has removed “{named.name}” or changed its terms, so your edit wasn't saved."
+}
+
+fn complain(complaint: Str) { toasts.show(complaint, kind: :error) }

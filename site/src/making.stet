@@ -1,25 +1,41 @@
-// The form in which someone sets a challenge of their own.
+// The form in which someone sets a challenge of their own, or corrects one.
 import icons { Icon }
 import widgets/dialog
+import ./challenge { Named }
 import ./draft { Draft, Field }
 import ./workbench
 
-var is_open = false
+// An edit holds on to the challenge that it began with, since another tab can move this one off it.
+type Purpose = adding | editing(Named)
+
+var open_for: Purpose? = none
 
 pub view NewChallengeButton(...button) {
-  <button class="small" on.click={@is_open = true} ...>
+  <button class="small" on.click={@open_for = :adding} ...>
     <Icon name={icons.plus}/>"New challenge"
   </button>
 }
 
-pub view NewChallengeDialog() {
-  if @is_open {
-    <dialog.Dialog aria-labelledby="form-title" on.close={@is_open = false}><Form/></dialog.Dialog>
+pub view EditChallengeButton() {
+  <button class="small ghost" on.click={@open_for = :editing(workbench.chosen)}>
+    <Icon name={icons.pencil}/>"Edit this challenge"
+  </button>
+}
+
+pub view ChallengeDialog() {
+  if @open_for is some(purpose) {
+    <dialog.Dialog aria-labelledby="form-title" on.close={@open_for = none}>
+      <Form purpose={purpose}/>
+    </dialog.Dialog>
   }
 }
 
-view Form() {
-  var draft = Draft("", workbench.challenge.terms())
+view Form(purpose: Purpose) {
+  var draft = match purpose {
+    :adding => Draft("", workbench.challenge.terms())
+    :editing(was) => Draft(was.name, was.challenge.terms())
+  }
+
   var has_tried = false
 
   // Nothing is called wrong while it's first being typed.
@@ -34,11 +50,18 @@ view Form() {
     }
 
     named = @draft.checked() else return
-    if workbench.take_on(named) { @is_open = false }
+    is_done = match purpose {
+      :adding => workbench.take_on(named)
+      :editing(was) => workbench.correct_challenge(was, named)
+    }
+
+    if is_done { @open_for = none }
   }
 
   <form on.submit={save()}>
-    <h2 id="form-title">"A challenge of your own"</h2>
+    <h2 id="form-title">
+      if purpose is :adding { "A challenge of your own" } else { "Edit your challenge" }
+    </h2>
     <Question field={:name} label="Name" problem={problem(:name)} typed={edit @draft.name}/>
     <div class="numbers">
       <Question
@@ -72,7 +95,7 @@ view Form() {
       <input type="checkbox" checked={edit @draft.no_resting}/>"No face stays in its tray"
     </label>
     <footer>
-      <button type="button" on.click={@is_open = false}>"Cancel"</button>
+      <button type="button" on.click={@open_for = none}>"Cancel"</button>
       <button class="primary">"Save"</button>
     </footer>
   </form>

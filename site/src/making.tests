@@ -1,8 +1,8 @@
-import test_tabs { css, open_tab, role, wait }
-import ./samples { egg_timer }
+import test_tabs { BrowserTab, css, open_tab, role, wait }
+import ./samples { egg_timer, slow }
 import ./steps {
-  chosen_name, make, medal_and_best, open_design, own_names, run_trials, save_form, shown_and_saved,
-  text_of,
+  chosen_name, edit_to, faces_on, make, medal_and_best, open_design, own_names, run_trials,
+  save_form, shown_and_saved, text_of,
 }
 
 with test_tabs
@@ -99,4 +99,141 @@ test "terms that are already listed choose that challenge, and the page says so"
   make(tab, Draft { ..mine, name: "Yours" })
   expect own_names(tab) == ["Mine"] and chosen_name(tab) == "Mine"
   expect tab.is_visible("Those terms are already listed, as “Mine”.")
+}
+
+fn typed_in(tab: BrowserTab) -> Draft {
+  Draft {
+    name: tab.value("Name"),
+    first: tab.value("First shake"),
+    last: tab.value("Last shake"),
+    share: tab.value("% of trials"),
+    trays: tab.value("Most trays"),
+    pan: tab.value("Pan's count"),
+    no_resting: tab.is_checked("No face stays in its tray"),
+  }
+}
+
+test "a renamed challenge keeps its place, medal, best and verdict, and its row keeps the old name" {
+  set_time_limit(120s)
+  tab = open_design("AAAAAB-BBBBBP-50")
+  misspelled = Draft { ..egg_timer, name: "Eg timer" }
+  for typed in [misspelled, slow] { make(tab, typed) }
+  tab.click("Eg timer")
+  run_trials(tab)
+  (best, verdict) = (text_of(tab, ".best p"), text_of(tab, ".verdict"))
+  tab.click("Edit this challenge")
+  expect typed_in(tab) == misspelled
+  save_form(tab, egg_timer)
+  expect text_of(tab, ".verdict") == verdict and tab.is_focused("Edit this challenge")
+
+  for step in ["saved", "reloaded", "restored"] {
+    if step == "reloaded" { tab.reload() }
+    if step == "restored" { tab.click("Restore test 1") }
+    expect own_names(tab) == ["Egg timer", "Slow"] and chosen_name(tab) == "Egg timer"
+    expect medal_and_best(tab) == (true, true) and text_of(tab, ".best p") == best
+    expect text_of(tab, "td .title div") == "Eg timer"
+  }
+}
+
+test "the goal, conditions, charts and links follow new terms, and the design stays" {
+  set_time_limit(120s)
+  tab = open_design("AAAAAB-BBBBBP-50")
+  for typed in [egg_timer, slow] { make(tab, typed) }
+  tab.click("Egg timer")
+  narrower = Draft { ..egg_timer, first: "9", last: "11", share: "75", trays: "1" }
+  edit_to(tab, narrower)
+  goal = "Ring the bell on shake 9 to 11 in at least 75% of trials."
+  for is_reloaded in [false, true] {
+    if is_reloaded { tab.reload() }
+    expect own_names(tab) == ["Egg timer", "Slow"] and chosen_name(tab) == "Egg timer"
+    expect text_of(tab, ".goal, .condition") == "{goal} | Not met: Use at most 1 tray."
+    expect text_of(tab, ".window-label") == "9 to 11 | 9 to 11"
+    expect faces_on(tab, "AB") == [6] and faces_on(tab, "BP") == [6] and tab.is_visible("50 dice")
+    expect tab.is_disabled("Undo")
+  }
+
+  edit_to(tab, Draft { ..narrower, trays: "" })
+  run_trials(tab)
+  expect text_of(tab, ".outcome, .long-run") == "Passed. | In the long run, 91.1% are on time."
+  tab.click("Copy this challenge")
+  friend = open_tab("/?{(tab.copied() else "").cut('?').1 else ""}", browser: "friend")
+  expect chosen_name(friend) == "Egg timer" and text_of(friend, ".goal, .condition") == goal
+}
+
+test "the six can't be edited, and a refused, canceled or empty edit changes nothing" {
+  set_time_limit(120s)
+  tab = open_tab("/")
+  for built_in in challenge.the_six {
+    tab.click(built_in.name)
+    expect not tab.is_visible("Edit this challenge")
+  }
+
+  make(tab, egg_timer)
+  tab.click("One shake")
+  wait(2s)
+  before = shown_and_saved(tab)
+  edit_to(tab, Draft { ..egg_timer, name: "Other", first: "12", last: "8" })
+  expect text_of(tab, ".field-error") == "The last shake can't come before the first."
+  expect tab.is_focused("Last shake")
+  tab.click("Cancel")
+  expect shown_and_saved(tab) == before
+
+  tab.click("Edit this challenge")
+  expect typed_in(tab) == egg_timer
+  tab.click("Save")
+  expect tab.count(role(:dialog)) == 0 and shown_and_saved(tab) == before
+  expect not tab.screen().contains("already listed")
+  tab.reload()
+  expect chosen_name(tab) == "Egg timer" and text_of(tab, ".goal").contains("8 to 12")
+}
+
+fn shake_three_times(tab: BrowserTab) {
+  for _ in 0..3 { tab.click("One shake") }
+  wait(2s)
+  expect tab.is_visible("Shake 3")
+}
+
+test "a new name leaves a test running, and new terms abandon it" {
+  set_time_limit(120s)
+  tab = open_design("AAAAAP-100")
+  make(tab, slow)
+  shake_three_times(tab)
+  edit_to(tab, Draft { ..slow, name: "Slower" })
+  expect tab.is_visible("Shake 3")
+  run_trials(tab)
+  expect text_of(tab, "td .title div, td .badge") == "Slower | Not passed"
+
+  shake_three_times(tab)
+  edit_to(tab, Draft { ..slow, name: "Slower", share: "60" })
+  wait(5s)
+  expect tab.is_visible("Shake 0") and text_of(tab, "td .title small") == "45 to 55, 70%"
+}
+
+test "one of twelve can be edited, and there's still no room for a thirteenth" {
+  set_time_limit(240s)
+  tab = open_tab("/")
+  for last in 1..=12 {
+    make(tab, Draft { name: "C{last}", first: "1", last: "{last}", share: "50" })
+  }
+
+  tab.click("C5")
+  edit_to(tab, Draft { name: "Fifth", first: "5", last: "20", share: "50" })
+  expect chosen_name(tab) == "Fifth" and not tab.screen().contains("no room")
+  make(tab, egg_timer)
+  expect tab.screen().contains("no room for “Egg timer”")
+  tab.click("Cancel")
+  expect own_names(tab).join(" ") == "C1 C2 C3 C4 Fifth C6 C7 C8 C9 C10 C11 C12"
+}
+
+test "an edit to terms that are already listed just chooses that challenge, and the page says so" {
+  set_time_limit(120s)
+  tab = open_tab("/")
+  for typed in [egg_timer, slow] { make(tab, typed) }
+  list = tab.stored(:local, "challenges")
+  for listed in [slow, Draft { name: "Clockwork", first: "29", last: "31", share: "74" }] {
+    tab.click("Egg timer")
+    edit_to(tab, Draft { ..listed, name: "Mine" })
+    expect tab.is_visible("Those terms are already listed, as “{listed.name}”.")
+    expect chosen_name(tab) == listed.name and tab.stored(:local, "challenges") == list
+  }
 }

@@ -59,6 +59,11 @@ pub fn make(tab: BrowserTab, typed: Draft) {
   save_form(tab, typed)
 }
 
+pub fn edit_to(tab: BrowserTab, typed: Draft) {
+  tab.click("Edit this challenge")
+  save_form(tab, typed)
+}
+
 pub fn chosen_name(tab: BrowserTab) -> Text { text_of(tab, ".challenges [aria-selected=true]") }
 
 // The names that are listed after the six.

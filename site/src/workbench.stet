@@ -62,6 +62,20 @@ pub fn take_on(named: Named) -> Bool {
   true
 }
 
+// Saves an edit to an own challenge. Returns false, and changes nothing, if it's no longer listed.
+pub fn correct_challenge(was: Named, now: Named) -> Bool {
+  if now == was { return true }
+  match listing.correct(was, now) {
+    :not_listed => return false
+    :already_listed => return take_on(now)
+    // A new name alone abandons no test, but it's still a change of this tab's own.
+    :corrected if now.challenge == @picked => saving.save(@design, @challenge)
+    :corrected => choose(now.challenge)
+  }
+
+  true
+}
+
 pub fn remove_challenge() {
   listing.remove(@challenge)
   choose(:about_thirty)
