@@ -3,6 +3,8 @@ import icons { Icon }
 import widgets/dialog
 import ./challenge { Named }
 import ./draft { Draft, Field }
+import ./progress
+import ./wording
 import ./workbench
 
 // An edit holds on to the challenge that it began with, since another tab can move this one off it.
@@ -94,6 +96,12 @@ view Form(purpose: Purpose) {
     <label>
       <input type="checkbox" checked={edit @draft.no_resting}/>"No face stays in its tray"
     </label>
+    if purpose is :editing(was) and progress.has_passed(was.challenge) {
+      <p class="alert">
+        "Your medal and best were won at {wording.summary(was.challenge.terms())}. A new name keeps "
+        "them. They don't count for other terms, but they return if you change back."
+      </p>
+    }
     <footer>
       <button type="button" on.click={@open_for = none}>"Cancel"</button>
       <button class="primary">"Save"</button>

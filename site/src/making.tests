@@ -237,3 +237,33 @@ test "an edit to terms that are already listed just chooses that challenge, and 
     expect chosen_name(tab) == listed.name and tab.stored(:local, "challenges") == list
   }
 }
+
+test "a medal and a best stay with the terms that won them, as the form says, and return with those" {
+  set_time_limit(240s)
+  tab = open_design("AAAAAB-BBBBBP-50")
+  make(tab, egg_timer)
+  run_trials(tab)
+  best = text_of(tab, ".best p")
+  tab.click("Edit this challenge")
+  expect text_of(tab, "form .alert")
+    .starts_with("Your medal and best were won at 8 to 12, 90%, at most 2 trays.")
+  tab.click("Cancel")
+
+  // The pass would have met the first of these, and has no hope of the second.
+  for other in [Draft { ..egg_timer, share: "50" }, Draft { ..slow, name: "Egg timer" }] {
+    edit_to(tab, other)
+    expect medal_and_best(tab) == (false, false) and tab.count(css(".score")) == 0
+    tab.reload()
+    expect medal_and_best(tab) == (false, false)
+    tab.click("Edit this challenge")
+    expect tab.count(css("form .alert")) == 0
+    save_form(tab, Draft { ..egg_timer, name: "Soft egg" })
+    expect medal_and_best(tab) == (true, true) and text_of(tab, ".best p") == best
+  }
+
+  edit_to(tab, slow)
+  expect text_of(tab, "td .title > *") == "Egg timer | 8 to 12, 90%, at most 2 trays"
+  tab.click("Restore test 1")
+  expect own_names(tab) == ["Slow", "Egg timer"] and text_of(tab, ".best p") == best
+  expect text_of(tab, "[role=tab]:has(.medal)") == "Egg timer"
+}
