@@ -80,7 +80,8 @@ fn Saved.apply(edit self, id: Str, change: Change) -> Text? {
     :add(named) => if listed.add(named) == :full { return no_room(named) }
     :correct(was, now) => match listed.correct(was.challenge, now) {
       :corrected => {}
-      :already_listed => return "Another tab has just listed those terms, so “{was.name}” wasn't changed."
+      :already_listed =>
+        return "Another tab has just listed those terms, so “{was.name}” wasn't changed."
       :not_listed => return no_longer_listed(was)
     }
     :remove(challenge) => listed.remove(challenge)

@@ -1,9 +1,9 @@
 import test_tabs { BrowserTab, css, open_tab, wait }
 import ./draft { Draft }
-import ./samples { egg_timer, named, timer }
+import ./samples { egg_timer, named, slow, timer }
 import ./steps {
-  chosen_name, finish_thirty_tests, make, medal_and_best, open_design, own_names, run_trials,
-  shown_and_saved, text_of,
+  chosen_name, edit_to, finish_thirty_tests, make, medal_and_best, open_design, own_names,
+  run_trials, save_form, shown_and_saved, text_of,
 }
 
 with test_tabs
@@ -200,4 +200,120 @@ test "when storage is full, the list still lasts for the visit" {
   tab.click("Remove this challenge")
   make(tab, timer(4))
   expect own_names(tab) == ["Timer 2", "Timer 3", "Timer 4"]
+}
+
+const slower = Draft { ..slow, name: "Slower" }
+
+test "another tab stays on a renamed challenge, and moves to About thirty after new terms" {
+  set_time_limit(120s)
+  tab = open_design("AAAAAP-100")
+  for typed in [egg_timer, slow] { make(tab, typed) }
+  other = open_tab("/")
+  other.click("One shake")
+  wait(2s)
+  edit_to(tab, slower)
+  expect chosen_name(other) == "Slower" and other.is_visible("Shake 1")
+
+  edit_to(tab, Draft { ..slower, first: "40", last: "50" })
+  expect own_names(tab) == ["Egg timer", "Slower"] and own_names(other) == own_names(tab)
+  expect [tab, other, open_tab("/")].map(chosen_name) == ["Slower", "About thirty", "Slower"]
+  expect other.is_visible("Shake 0")
+}
+
+test "a tab that leaves a challenge's old terms doesn't write over the editor's choice of the new" {
+  tab = open_tab("/")
+  make(tab, slow)
+  var edited = saved_in(tab)
+  _ = edited.apply("other", :correct(named(slow), named(egg_timer)))
+
+  // The other tab has saved both of these, and this one hears of the list first.
+  tab.store(:local, "challenge", json.encode(named(egg_timer).challenge), is_heard: false)
+  tab.store(:local, "challenges", json.encode(edited))
+  expect chosen_name(tab) == "About thirty" and chosen_name(open_tab("/")) == "Egg timer"
+}
+
+test "a tab whose only change was a renaming keeps its design and challenge through a reload" {
+  set_time_limit(120s)
+  maker = open_design("AAAAAP-7")
+  make(maker, slow)
+  tab = open_tab("/")
+  edit_to(tab, slower)
+  maker.click("Clockwork")
+  maker.click("One die more")
+  tab.reload()
+  expect chosen_name(tab) == "Slower" and tab.is_visible("7 dice")
+}
+
+fn says_edit_was_not_saved(tab: BrowserTab) -> Bool {
+  tab.is_visible("Another tab has removed “Slow” or changed its terms, so your edit wasn't saved.")
+}
+
+test "an open form changes nothing once another tab has removed its challenge or its terms" {
+  set_time_limit(120s)
+  (tab, other) = (open_tab("/"), open_tab("/"))
+  make(tab, slow)
+  other.click("Slow")
+  tab.click("Edit this challenge")
+  if each(true, false) { other.click("Remove this challenge") } else { edit_to(other, egg_timer) }
+  before = shown_and_saved(tab)
+  save_form(tab, slower)
+  expect says_edit_was_not_saved(tab) and tab.value("Name") == "Slower"
+  tab.click("Cancel")
+  expect shown_and_saved(tab) == before
+}
+
+test "an open form undoes another tab's renaming only if something in it has been changed" {
+  set_time_limit(120s)
+  (tab, other) = (open_tab("/"), open_tab("/"))
+  make(tab, slow)
+  other.click("Slow")
+  tab.click("Edit this challenge")
+  edit_to(other, slower)
+  tab.click("Save")
+  expect own_names(tab) == ["Slower"]
+
+  tab.click("Edit this challenge")
+  edit_to(other, slow)
+  save_form(tab, Draft { ..slow, name: "Slowest" })
+  expect own_names(other) == ["Slowest"]
+}
+
+test "an edit outlasts another tab's save that crossed with it" {
+  set_time_limit(120s)
+  tab = open_tab("/")
+  for typed in [egg_timer, slow] { make(tab, typed) }
+  stale = saved_in(tab)
+  edited = each(slower, Draft { ..slower, share: "60" })
+  edit_to(tab, edited)
+  cross(tab, stale, :correct(named(egg_timer), named(timer(1))))
+  expect saved_in(tab).own == [named(timer(1)), named(edited)] and chosen_name(tab) == "Slower"
+}
+
+test "an edit that can't be put back after a crossing save says so, and changes no other challenge" {
+  set_time_limit(120s)
+  tab = open_tab("/")
+  make(tab, slow)
+  stale = saved_in(tab)
+  edit_to(tab, Draft { ..egg_timer, name: "Mine" })
+  cross(tab, stale, :add(named(egg_timer)))
+  expect tab.is_visible("Another tab has just listed those terms, so “Slow” wasn't changed.")
+  expect saved_in(tab).own == [named(slow), named(egg_timer)] and chosen_name(tab) == "Egg timer"
+
+  tab.click("Slow")
+  later = saved_in(tab)
+  edit_to(tab, slower)
+  cross(tab, later, :remove(named(slow).challenge))
+  expect says_edit_was_not_saved(tab) and chosen_name(tab) == "About thirty"
+  expect saved_in(tab).own == [named(egg_timer)]
+}
+
+test "when storage is full, an edit still lasts for the visit" {
+  set_time_limit(120s)
+  tab = open_tab("/")
+  make(tab, slow)
+  tab.set_storage_full(true)
+  for typed in [slower, timer(1), timer(2)] {
+    edit_to(tab, typed)
+    expect own_names(tab) == [typed.name] and chosen_name(tab) == typed.name
+  }
 }

@@ -69,6 +69,9 @@ pub fn save(design: Design, challenge: Challenge) {
 // Keeps a removed challenge from being chosen by a reload, should its terms come back.
 pub fn forget(removed: Challenge) {
   if @own_challenge.found == removed { @own_challenge.set(:about_thirty) }
+
+  // A tab that gave it new terms has chosen those, which this one may not have heard yet.
+  @latest_challenge.read_again()
   if @latest_challenge.value == removed { @latest_challenge.set(:about_thirty) }
 }
 
