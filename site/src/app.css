@@ -1,7 +1,9 @@
-/* The board is as wide as it can be while it and its buttons fit the window's height. */
+/* The board is as wide as it can be while it and its buttons fit the window's height. The page's
+   width goes by the widest board, since the masthead's height depends on that width. */
 main {
-  --board-width: clamp(26rem, (100vh - 9.5rem) * 0.8, 42rem);
-  max-width: max(78rem, 2 * var(--board-width) + 22rem);
+  --widest-board: clamp(26rem, (100vh - 9.5rem) * 0.8, 42rem);
+  --board-width: clamp(26rem, (100vh - var(--masthead-height) - 6rem) * 0.8, var(--widest-board));
+  max-width: max(78rem, 2 * var(--widest-board) + 22rem);
   margin-inline: auto;
   padding: 0.9rem clamp(0.75rem, 2vw, 2rem) 4rem;
 }

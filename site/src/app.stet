@@ -1,3 +1,4 @@
+import browser
 import widgets/tabs
 import widgets/toasts
 import widgets/tooltips
@@ -28,9 +29,16 @@ claim before progress.mark_passed(challenge) {
 // Trials that were cut short are never logged.
 claim before logbook.record(batch) { batch.tally.times.size == 500 }
 
+// This grows with the list of challenges, and the machine takes the height that's left.
+var masthead_height = 0.0
+
+fn measure_masthead(element: HTMLElement) {
+  ResizeObserver(_ => @masthead_height = element.get_bounding_client_rect().height).observe(element)
+}
+
 view Page() {
-  <main on.keydown={keys.press(event)}>
-    <header class="masthead">
+  <main style.--masthead-height="{@masthead_height}px" on.keydown={keys.press(event)}>
+    <header class="masthead" on.mount={measure_masthead(element)}>
       <hgroup>
         <h1>"An Hourglass of Dice"</h1>
         <p>"Make a hundred dice ring a bell after about thirty shakes."</p>

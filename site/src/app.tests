@@ -1,5 +1,9 @@
-import test_tabs { css, open_tab }
-import ./steps { open_design, run_trials }
+import json
+import test_tabs { css, open_blank_tab, open_tab, role }
+import ./challenge { the_six }
+import ./draft { Draft }
+import ./samples { named, timer }
+import ./steps { chosen_name, open_design, run_trials }
 
 with test_tabs
 
@@ -16,6 +20,39 @@ test "the largest machine and its results fit a phone, a tablet and a laptop" {
   for width in [360, 820, 1160] {
     tab.resize(width, 800)
     expect not tab.overflows_horizontally(css("html"))
+  }
+}
+
+test "at 1280 by 800, the chosen name, the machine and its buttons are in view, whatever is listed" {
+  set_time_limit(240s)
+  tab = open_blank_tab()
+  if each(false, true) { tab.add_touch_screen() }
+  tab.resize(1280, 800)
+  tab.visit("/")
+  for (count, letter) in [(0, "n"), (1, "n"), (12, "n"), (1, "W"), (12, "W"), (12, "🎲")] {
+    own = List.filled_by(count, index => named(Draft {
+      ..timer(index + 1),
+      name: letter.repeat(24),
+    }))
+
+    listed = the_six + own
+    tab.store(:local, "challenges", "\{\"own\":{json.encode(own)}}")
+
+    // Medals take room in the list too.
+    tab.store(:local, "passed", json.encode(listed.map(it => it.challenge)))
+    for chosen in [listed[listed.size / 2], listed[listed.size - 1]] {
+      tab.store(:local, "challenge", json.encode(chosen.challenge))
+      tab.reload()
+      expect chosen_name(tab) == chosen.name
+      name = css(".challenges [aria-selected=true] .title")
+      expect not tab.overflows_horizontally(name)
+      for target in [name, css("#board")]
+          + ["Run", "One shake", "Skip to trials"].map(label => role(:button, label)) {
+        box = tab.bounding_box(target)
+        expect box.x >= 0.0 and box.x + box.width <= 1280.0
+        expect box.y >= 0.0 and box.y + box.height <= 800.0
+      }
+    }
   }
 }
 

@@ -1,4 +1,16 @@
 .challenges { flex-wrap: wrap; row-gap: 0; max-width: 100% }
+
+/* However wide their names are, eighteen take only four low rows of a laptop's window. */
+.challenges:has(> :global(:nth-child(7))) > :global([role="tab"]) { min-height: 1.75rem }
+.challenges > :global([aria-selected="false"]) { max-width: 17.5rem }
+
+.challenges > :global([aria-selected="false"]) .title {
+  max-height: 1lh;
+  overflow: hidden;
+  white-space: pre;
+  text-overflow: ellipsis;
+}
+
 .title { white-space: pre-wrap; overflow-wrap: anywhere }
 .picker { flex: 1; min-width: 0; font-weight: 600 }
 .option { display: flex; flex-wrap: wrap; gap: 0 0.4rem; align-items: center; padding-block: 0.3rem }
