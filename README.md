@@ -20,6 +20,7 @@ There are six challenges, each with a hint, and each keeps your best pass. The l
 ## Open questions
 
 - **Should a medal and a best follow a challenge to new terms?** The ticket for editing says that a correction keeps them. It also says that the earlier decisions stand, and one that must always hold is that they belong only to the exact terms that they were earned under. Otherwise someone could pass an easy challenge, and edit it into a hard one that shows a medal. So a renaming keeps them, and new terms leave them with the old terms, from which they can be had back.
+- **Should an edit to another listed challenge's terms be refused?** The ticket doesn't say, so the earlier decision applies: that other challenge is chosen, which abandons a test, and the list stays as it was.
 
 ## The rules
 
@@ -49,7 +50,7 @@ There are six challenges, each with a hint, and each keeps your best pass. The l
 
 ### Own challenges
 
-- A challenge is its terms, and they never change: an edit to them puts another challenge in its place. They're whole numbers: a window within shakes 1 to 60, a share from 1% to 100%, and any mix of at most so many trays (1 to 7), the pan at one count (1 to 100), and no face staying in its tray.
+- A challenge is its terms, and they never change: editing them puts another challenge in its place. They're whole numbers: a window within shakes 1 to 60, a share from 1% to 100%, and any mix of at most so many trays (1 to 7), the pan at one count (1 to 100), and no face staying in its tray.
 - A name has 1 to 24 characters once outer spaces are dropped, counted as Unicode code points. Names may repeat.
 - "New challenge" opens the form with the chosen challenge's terms and no name. A condition that's left blank isn't asked for. A bad field says what's wrong, and nothing is saved. Saving lists the challenge last and chooses it, leaving the design alone.
 - No two listed challenges have the same terms. Terms that are already listed, the six included, just choose that challenge under its present name, and the page says so.
@@ -98,7 +99,8 @@ These hold for every design and every roll, of the calls that return. No proof s
 - **A tray is listed as a dead end exactly when no sequence of rolls,** of any length, takes a die from it to the pan. Drawing the flags from that list is only tested (reach.stet).
 - **A design passes exactly when** it meets every condition of the challenge, all 500 trials are in, and the required share are inside the window. None of the six is passed unless most trials rang on shakes 20 to 40, and no challenge at all by a bell that never rang. Beyond that, the proof takes the six's terms from their table, whose entries are only tested. The conditions that are found unmet are exactly those that the design breaks, and showing them is only tested (challenge.stet, terms.stet).
 - **Two challenges are the same exactly when their terms are,** whatever they're called. So wherever a medal or a best is said below to belong to a challenge, it belongs to those exact terms (challenge.stet).
-- **No two listed challenges have the same terms, and at most twelve are your own.** New terms go last whenever there's room. Otherwise the list stays as it was, names and all. Removing one leaves the rest in their order. Saving the list, sharing it between tabs, and leaving the design alone at a refusal, are only tested (roster.stet).
+- **No two listed challenges have the same terms, and at most twelve are your own.** Added terms go last whenever they're new and there's room. Otherwise the list stays as it was, names and all. Removing one leaves the rest in their order. Saving the list, sharing it between tabs, and leaving the design alone at a refusal, are only tested (roster.stet).
+- **A correction takes its challenge's place in the list, and changes no other's name, terms or place.** It's made exactly when that challenge is a listed one of your own and no other has the new terms, even with twelve listed. Otherwise the list stays as it was. That the form corrects the challenge it was opened on, and saving the result, are only tested (roster.stet).
 - **Any allowed name and terms can be typed, and are read as themselves.** What's typed is refused exactly when some field has a complaint. Which other texts are refused, and showing the complaints, are only tested (draft.stet).
 - **A link's query gives back exactly the challenge's name and terms,** with a design or without one. Carrying it through the clipboard and the address bar is only tested (link.stet).
 - **"Near the bell" covers just the counts within ten of the bell's,** from 0 to 100. Drawing that scale, and cutting the curves to it, are only tested (extent.stet).
@@ -119,7 +121,8 @@ Besides what's named above:
 - That no design is lost to a link, an example, a reload or a second tab, in drawn orders of those steps.
 - That unreadable entries cost no readable one, in each saved list, and that a refused link changes nothing.
 - That a change to the list outlasts a save that crosses with it, which the tests stage by writing to storage, and that a removal moves every tab off that challenge.
-- That the chosen challenge's name is in view, with eighteen listed, on screens from 320 pixels wide.
+- That editing a challenge leaves the design alone, that a bad, canceled or empty edit changes nothing, and what a new name or new terms do to a test, a medal, a best, the logbook and other tabs.
+- That the chosen challenge's name is in view, with eighteen listed, on screens from 320 pixels wide. At 1280 by 800 the machine and its buttons are too, with none, one and twelve own challenges, wide names and every medal.
 - The median, and when it's given.
 - Which events end a step of Undo, in drawn orders.
 - That each face is on its chute, inside the drawing and clear of the trays and other faces, in drawn machines of every size. Two crowded ones are also measured on the page.
