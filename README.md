@@ -89,27 +89,43 @@ There are six challenges, each with a hint, and each keeps your best pass. The l
 
 ## What's proved
 
-These hold for every design and every roll, of the calls that return. No proof says what a view draws.
+These hold for every design and every roll. The proofs are about the rules, and don't show that a step finishes. Three jobs around them are only tested, for every rule below:
 
-- **No chute leads nowhere, and an edit changes only what it's for.** Sending one face somewhere, or adding a tray, changes no other face and not the pan's count. Setting the count changes no face. After a tray is removed, the faces that led to it stay, every other leads where it did, and the count is the same. Which edit a control makes, and Undo and Redo, are only tested (design.stet).
+- drawing the answer on the page, and putting it into words
+- having each control use the right rule, on the right design or challenge
+- saving, sharing between tabs, and carrying a link through the clipboard and the address bar
+
+### The machine
+
+- **No chute leads nowhere, and a change to the design does only what it's for.** Sending one face somewhere, or adding a tray, changes no other face and not the pan's count. Setting the count changes no face. When a tray is removed, the faces that led to it stay in their own trays, and the other faces and the count are as they were. Undo and Redo are only tested (design.stet).
 - **A run always has a hundred dice,** each in one of its trays or in the pan. They start in tray A (run.stet).
 - **No die moves twice.** After a shake, each is where its face leads from the tray in which it began, and those in the pan are still there (run.stet).
 - **In the visible run, each die moves once, by the face that it then shows.** A die in the pan keeps its face. Where it sits in its heap, and showing each shake in its turn, are only tested (scene.stet).
-- **A trial's time is the first shake that fills the pan,** by the rolls that the trial made. It's silent only if the pan still isn't full after shake 60. That the rolls are fair is only tested (run.stet).
-- **A tray is listed as a dead end exactly when no sequence of rolls,** of any length, takes a die from it to the pan. Drawing the flags from that list is only tested (reach.stet).
-- **A design passes exactly when** it meets every condition of the challenge, all 500 trials are in, and the required share are inside the window. None of the six is passed unless most trials rang on shakes 20 to 40, and no challenge at all by a bell that never rang. Beyond that, the proof takes the six's terms from their table, whose entries are only tested. The conditions that are found unmet are exactly those that the design breaks, and showing them is only tested (challenge.stet, terms.stet).
-- **Two challenges are the same exactly when their terms are,** whatever they're called. So wherever a medal or a best is said below to belong to a challenge, it belongs to those exact terms (challenge.stet).
-- **No two listed challenges have the same terms, and at most twelve are your own.** Added terms go last whenever they're new and there's room. Otherwise the list stays as it was, names and all. Removing one leaves the rest in their order. Saving the list, sharing it between tabs, and leaving the design alone at a refusal, are only tested (roster.stet).
-- **A correction takes its challenge's place in the list, and changes no other's name, terms or place.** It's made exactly when that challenge is a listed one of your own and no other has the new terms, even with twelve listed. Otherwise the list stays as it was. That the form corrects the challenge it was opened on, and saving the result, are only tested (roster.stet).
-- **Any allowed name and terms can be typed, and are read as themselves.** What's typed is refused exactly when some field has a complaint. Which other texts are refused, and showing the complaints, are only tested (draft.stet).
-- **A link's query gives back exactly the challenge's name and terms,** with a design or without one. Carrying it through the clipboard and the address bar is only tested (link.stet).
-- **"Near the bell" covers just the counts within ten of the bell's,** from 0 to 100. Drawing that scale, and cutting the curves to it, are only tested (extent.stet).
-- **Each shake's count in the histogram** is the number of trials that rang on it. Drawing the bars, and telling early from late, are only tested (tally.stet).
-- **Trials stay with their design and challenge.** Each trial adds one time to a batch, from one run of that batch's design. None carries over to another design or challenge, and a batch is judged by its own. That the verdict on the page shows the current batch is only tested (batch.stet).
-- **Whatever is pressed, a medal is only given for a batch that passed that very challenge,** and only a batch of 500 is logged. Adding a medal keeps the others and adds no more. That an earned medal is given, that a test is logged just once, and that nothing else writes the saved medals or rows, are only tested. So is putting back a medal that another tab wrote over (app.stet, progress.stet).
-- **The logbook row that's made from a batch** has its design, challenge, score and result. Saving the rows, naming their challenges, and putting their chutes and terms into words, are only tested (entry.stet, logbook.stet).
-- **Among the tests that are counted, a challenge's best is one that's recorded as a pass of that very challenge,** with the most trials on time, and the earliest on a tie. There's one whenever any of them passed it. Counting more tests leaves each best as it was, or replaces it with a higher pass of its challenge. That every finished test and old row is counted, in order, and saving, showing and restoring a best, are only tested (best.stet).
-- **A design's text reads back as that design.** Carrying it through a link or the browser's storage is only tested (notation.stet).
+- **A tray counts as a dead end exactly when no rolls,** however many, can take a die from it to the pan (reach.stet).
+- **"Near the bell" covers just the counts within ten of the bell's,** from 0 to 100. Cutting the curves to fit is only tested (extent.stet).
+
+### Trials and verdicts
+
+- **A trial's time is the first shake that fills the pan,** by that trial's own rolls. It's silent only if the pan still isn't full after shake 60. That the rolls are fair is only tested (run.stet).
+- **Trials stay with their design and challenge.** Each is one run of the design that's being tested, and none carries over to another design or challenge (batch.stet).
+- **Each shake's count in the histogram** is the number of trials that rang on it. The count of those on time is proved too. The early, late and silent counts, the median and the exact odds are only tested (tally.stet).
+- **A design passes exactly when** it meets every condition, all 500 trials are in, and the required share rang inside the window. The conditions that are found unmet are just those that it breaks (challenge.stet, terms.stet).
+- **A bell that never rang passes nothing,** and none of the six is passed unless most trials rang on shakes 20 to 40. That each of the six has the right window, share and conditions is only tested (challenge.stet).
+
+### Medals, bests and the logbook
+
+- **Two challenges are the same exactly when their terms are,** whatever they're called. So "that very challenge" below means those exact terms (challenge.stet).
+- **Whatever is pressed, a medal is only given for a test that passed that very challenge.** Giving one keeps the others and adds no more. That every pass gets its medal, and that nothing else changes the saved medals, are only tested (app.stet, progress.stet).
+- **Only a test with all 500 trials is logged,** and its row has its design, challenge, score and result. That each test is logged just once, under the right name, and that its row then stays as written, are only tested (app.stet, entry.stet, logbook.stet).
+- **A challenge's best is its pass with the most trials on time,** and the earliest on a tie, among the tests that are counted. There's one whenever any of them passed, and only a higher pass of that very challenge replaces it. A saved score is taken on trust. That every test is counted, in order, is only tested (best.stet).
+
+### Own challenges and links
+
+- **No two listed challenges have the same terms, and at most twelve are your own.** New terms go last whenever there's room. Otherwise the list stays as it was, names and all. Removing one leaves the rest in their order (roster.stet).
+- **An edited challenge keeps its place in the list, and no other's name, terms or place changes.** The edit goes through exactly when that challenge is still listed as your own and no other has the new terms, even with twelve listed. Otherwise the list stays as it was. That it leaves the design alone is only tested (roster.stet).
+- **Every allowed challenge, written out for the form, reads back as itself.** What's typed is refused exactly when some field says what's wrong. That the right things are refused, such as a name of 25 characters, is only tested (draft.stet).
+- **A challenge's link reads back as exactly its name and terms,** with a design or without one (link.stet).
+- **A design's text, such as AAAAAB-BBBBBP-97, reads back as that design.** That the text comes back whole from a link is only tested (notation.stet).
 
 ## What's only tested
 
@@ -130,7 +146,7 @@ Besides what's named above:
 - That a comparison ends when its row leaves the logbook, which is a `tested claim` in logbook.stet.
 - What the page shows and does. Page tests read back the dice, flags, marks on the trays' tabs, bars, curves, scores and logbook. They interrupt drags and runs, and interrupt trials by an edit, another challenge, Undo, Redo, Restore and a second tab.
 
-No test listens to the sound, or sees a color or an outline: a tab's mark is read by its class and its spoken name.
+The tests of several tabs run in a simulated browser, and real tabs can hear of each other's saves differently (REVIEWS.md). No test listens to the sound, or sees a color or an outline: a tab's mark is read by its class and its spoken name.
 
 ## What's checked as the page runs
 
