@@ -1,0 +1,33 @@
+#!/usr/bin/env node
+// What page tests can't show, since their Back loads the page again and their tabs share storage
+// with no delay.
+import assert from "node:assert/strict"
+import { test } from "node:test"
+import { inChromium } from "./chromium.mjs"
+
+// Reads the design off the machine, where each face has the tint of the place that it goes to.
+async function shown(tab) {
+  const trays = await tab.read(`[...document.querySelectorAll(".tray")].map(tray =>
+    [...tray.querySelectorAll(".exit")].map(face => face.classList.value.match(/tint-(.)/)[1]))`)
+  const words = trays.map(tints => tints.map(tint => "PABCDEFGH"[tint]).join(""))
+  const count = parseInt(await tab.text(".quota-field strong"))
+  return `${words.join("-")}-${count} under ${await tab.text(".challenges [aria-selected=true]")}`
+}
+
+for (const [moves, expected] of [
+  [["back"], "AAAAAP-BBBBBB-100 under Restless"],
+  [["back", "forward"], "AAAAAB-BBBBBP-97 under Clockwork"],
+]) {
+  test(`a reload keeps what shows after a link and ${moves.join(" and ")}`, () =>
+    inChromium(async open => {
+      const tab = await open("/")
+      await tab.click("Add a tray")
+      await tab.click("Restless")
+      await tab.visit("/?design=AAAAAB-BBBBBP-97&challenge=clockwork")
+      for (const move of moves) await tab[move]()
+      assert(await tab.isCached())
+      assert.equal(await shown(tab), expected)
+      await tab.reload()
+      assert.equal(await shown(tab), expected)
+    }))
+}
