@@ -31,3 +31,21 @@ for (const [moves, expected] of [
       assert.equal(await shown(tab), expected)
     }))
 }
+
+test("a reload keeps what shows, wherever Back and Forward end among a tab's three pages", async () => {
+  for (const moves of ["back", "back back", "back back forward", "back back forward forward"]) {
+    await inChromium(async open => {
+      // Nothing is changed on the first page, and the third removes the second's challenge.
+      const tab = await open("/")
+      await tab.visit("/?design=PPPPPP-9&first=8&last=12&share=90&name=Egg+timer")
+      await tab.visit("/?design=AAAAAB-BBBBBP-97")
+      await tab.click("Remove this challenge")
+      await tab.click("Clockwork")
+      for (const move of moves.split(" ")) await tab[move]()
+      assert(await tab.isCached())
+      const before = await shown(tab)
+      await tab.reload()
+      assert.equal(await shown(tab), before, moves)
+    })
+  }
+})

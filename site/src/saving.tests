@@ -24,6 +24,38 @@ test "a reload keeps a tab's own design and challenge, whatever another tab has 
   expect text_of(tab, ".goal").contains("25 to 35")
 }
 
+type Deed = tune | add_tray | undo | choose | make_own | remove_own | open_link
+
+test "whatever a tab has changed, and whatever others have saved since, a reload keeps what it shows" {
+  set_time_limit(120s)
+  tab = open_design("AAAAAP-7")
+  var rng = random.new(1), deeds = Deed.all[..].list()
+  rng.shuffle(edit deeds)
+  for deed in deeds {
+    match deed {
+      :tune => tab.click("One die more")
+      :add_tray => tab.click("Add a tray")
+      :undo => {
+        tab.click("Add a tray")
+        tab.click("Undo")
+      }
+      :choose => tab.click("Restless")
+      :make_own => make(tab, timer(1))
+      :remove_own => {
+        make(tab, timer(2))
+        tab.click("Remove this challenge")
+      }
+      :open_link => tab.visit("/?design=PPPPPP-9&challenge=last_die")
+    }
+
+    shown = text_of(tab, ".brief, .editor .token, .quota-field")
+    tab.store(:local, "design", `"AAAAAB-BBBBBP-97"`)
+    tab.store(:local, "challenge", `"clockwork"`)
+    tab.reload()
+    expect text_of(tab, ".brief, .editor .token, .quota-field") == shown
+  }
+}
+
 type Step = tune | follow_link | pick_example | reload | reload_and_undo | reopen
 
 // The designs below are told apart by their pans.
