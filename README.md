@@ -4,6 +4,7 @@ Link trays that pass dice along by the faces they roll, and make a hundred unrel
 
     stet run --watch    # serves the page, and prints its address
     stet test           # needs Node 22.15 or later, and Chromium
+    stet test --scripts # also drives the built site in real tabs
     stet prove
     stet release        # writes site/dist, to be served at the top of a site
 
@@ -38,7 +39,7 @@ There are six challenges, each with a hint, and each keeps your best pass. The l
 - If two tabs finish a test within milliseconds of each other, one row may be lost from the logbook. Each tab puts back its own medal and best.
 - A tab that's still running the page from before own challenges can't read their rows, medals or bests, and drops them when it saves that list. Only a tab that's still open puts its own medals and bests back.
 - Saved medals and scores that can be read are believed. A saved test, medal, own challenge or set-aside design that can't be read is skipped, and dropped at the next save. The others are shown and kept, and the next test is numbered after the newest of them.
-- A tab in which you've changed something keeps its own design and challenge through a reload. Any other opens on the latest that were saved.
+- A tab in which you've changed something keeps the design and challenge that it's showing through a reload, after Back and Forward too. Any other opens on the latest that were saved.
 - A design is set aside when a link, an example, Restore, another tab or a later visit saves over it. Once the page has been opened again, Undo goes back through the last 100 of those.
 - A link whose design can't be read says so, and changes nothing. One whose design is whole but whose `challenge` is unknown opens under the challenge that's chosen.
 - Changes to the pan's count, with no verdict or other edit between them, are one step to undo.

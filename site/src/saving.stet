@@ -58,18 +58,26 @@ pub fn save(design: Design, challenge: Challenge) {
     set_aside(latest)
   }
 
-  text = notation.write(design)
-  @latest_design.set(text)
+  @latest_design.set(notation.write(design))
   @latest_challenge.set(challenge)
-  @own_design.set(text)
-  @own_challenge.set(challenge)
+  save_own(design, challenge)
   @last_saved = design
 }
 
-// Keeps a removed challenge from being chosen by a reload, should its terms come back.
-pub fn forget(removed: Challenge) {
-  if @own_challenge.found == removed { @own_challenge.set(:about_thirty) }
+// Saves for this tab's reload alone.
+pub fn save_own(design: Design, challenge: Challenge) {
+  @own_design.set(notation.write(design))
+  @own_challenge.set(challenge)
+}
 
+// Whether the tab has a save of its own, which isn't of this design and challenge.
+pub fn own_differs_from(design: Design, challenge: Challenge) -> Bool {
+  @own_design.found is some(text)
+    and (text != notation.write(design) or @own_challenge.found != challenge)
+}
+
+// Keeps a removed challenge from being chosen by a new tab, should its terms come back.
+pub fn forget(removed: Challenge) {
   // A tab that gave it new terms has chosen those, which this one may not have heard yet.
   @latest_challenge.read_again()
   if @latest_challenge.value == removed { @latest_challenge.set(:about_thirty) }

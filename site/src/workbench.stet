@@ -42,6 +42,14 @@ task leave_removed_challenge {
   experiment.reset()
 }
 
+// The pages that Back and Forward go between share one save, which belongs to the one that shows.
+// It also follows a move off a removed challenge, whose terms may come back.
+task keep_for_reload {
+  run while saving.own_differs_from(@design, @challenge)
+
+  saving.save_own(@design, @challenge)
+}
+
 pub fn choose(wanted: Challenge) {
   if wanted == @picked { return }
   @picked = wanted
