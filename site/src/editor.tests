@@ -1,5 +1,5 @@
-import test_tabs { BrowserTab, css, open_tab, role }
-import ./steps { faces_on, open_design, run_trials }
+import test_tabs { BrowserTab, css, open_blank_tab, open_tab, role }
+import ./steps { faces_on, follow_link, open_design, run_trials, text_of }
 
 with test_tabs
 
@@ -127,4 +127,45 @@ test "each of a tray's faces has the color of the place that it goes to" {
 test "a screen reader hears the flag on a dead end's tab" {
   tab = open_design("AAAAAP-BBBBBB-50")
   expect tab.name_of(css("[role=tab]:has(.flagged)")) == "B (no way to the bell)"
+}
+
+const slider = "Dice in the pan"
+
+fn open_on_phone(design: Str) -> BrowserTab {
+  tab = open_blank_tab()
+  tab.add_touch_screen()
+  tab.resize(390, 800)
+  follow_link(tab, design)
+  tab
+}
+
+// Puts a finger on the target, this share of the way across it. It then goes through each point,
+// which is measured from there, and lifts. Returns whether the page scrolled.
+fn swipe(tab: BrowserTab, target: Str, across: F64, path: [(F64, F64)]) -> Bool {
+  box = tab.bounding_box(target)
+  (x, y) = (box.width * across, box.height / 2.0)
+  tab.finger_down(target, x, y)
+  top = tab.bounding_box(css("h1")).y
+  for (right, down) in path { tab.finger_move(target, x + right, y + down) }
+  tab.finger_up()
+  tab.bounding_box(css("h1")).y != top
+}
+
+// The count in words, and where the slider's handle is.
+fn count_shown(tab: BrowserTab) -> (Text, Text) {
+  (text_of(tab, ".quota-field strong"), tab.value(slider))
+}
+
+test "a swipe up from the slider or its handle scrolls, and leaves the count, verdict and Undo" {
+  set_time_limit(120s)
+  tab = open_on_phone("AAAAAB-BBBBBP-97")
+  run_trials(tab)
+  for across in [0.5, 0.94] {
+    expect swipe(tab, slider, across, [(0.0, -180.0)])
+    expect count_shown(tab) == ("97 dice", "97") and tab.count(css(".score")) == 1
+  }
+
+  tab.click("Undo")
+  expect count_shown(tab) == ("100 dice", "100") and tab.count(css(".tray")) == 1
+  expect not swipe(tab, slider, 0.97, [(-270.0, 0.0)]) and count_shown(tab) == ("1 die", "1")
 }
