@@ -142,7 +142,11 @@ fn open_on_phone(design: Str) -> BrowserTab {
 // Puts a finger on the target, this share of the way across it. It then goes through each point,
 // which is measured from there, and lifts. Returns whether the page scrolled.
 fn swipe(tab: BrowserTab, target: Str, across: F64, path: [(F64, F64)]) -> Bool {
+  // This leaves room on the screen for a swipe either way.
+  tab.hover(target)
   box = tab.bounding_box(target)
+  tab.scroll_by(target, 0.0, box.y - 250.0)
+
   (x, y) = (box.width * across, box.height / 2.0)
   tab.finger_down(target, x, y)
   top = tab.bounding_box(css("h1")).y
@@ -168,4 +172,70 @@ test "a swipe up from the slider or its handle scrolls, and leaves the count, ve
   tab.click("Undo")
   expect count_shown(tab) == ("100 dice", "100") and tab.count(css(".tray")) == 1
   expect not swipe(tab, slider, 0.97, [(-270.0, 0.0)]) and count_shown(tab) == ("1 die", "1")
+}
+
+fn at_stake(tab: BrowserTab) -> (Text, Text, Text?) {
+  (text_of(tab, ".goal, .quota-field, .score"), tab.value(slider), tab.stored(:local, "design"))
+}
+
+test "no swipe that scrolls changes the design, the challenge or the verdict, wherever it begins" {
+  set_time_limit(240s)
+  tab = open_on_phone("AAAAAB-BBBBBP-97")
+  run_trials(tab)
+  before = at_stake(tab)
+
+  // Swipes go either way, and may slant, wander before they set off, or turn once they scroll.
+  ways: List<(F64, List<(F64, F64)>)> = [
+    (0.02, [(0.0, -80.0)]),
+    (0.3, [(50.0, 80.0)]),
+    (0.94, [(-30.0, -80.0)]),
+    (0.5, [(-9.0, 0.0), (-12.0, -60.0)]),
+    (0.94, [(0.0, -60.0), (-200.0, 0.0)]),
+  ]
+  for (across, path) in ways {
+    expect swipe(tab, slider, across, path) and at_stake(tab) == before
+  }
+
+  for target in ["One die fewer", "5 to the pan", "Undo", "One shake", css(".tint-2 > .shelf")] {
+    expect swipe(tab, target, 0.3, [(0.0, -80.0)]) and at_stake(tab) == before
+  }
+
+  // The challenges are in the way of a thumb on a tablet.
+  tab.resize(820, 600)
+  expect swipe(tab, role(:tab, "Clockwork"), 0.5, [(0.0, -60.0)]) and at_stake(tab) == before
+}
+
+test "after a swipe, a tap, a sideways drag, the keys and the mouse each set the count" {
+  set_time_limit(120s)
+  tab = open_on_phone("AAAAAB-BBBBBP-97")
+  box = tab.bounding_box(slider)
+  (middle, y) = (box.width / 2.0 - 1.0, box.height / 2.0)
+  for way in ["tap", "drag", "keys", "mouse"] {
+    expect swipe(tab, slider, 0.2, [(0.0, -40.0)])
+    match way {
+      "tap" => {
+        tab.finger_down(slider, middle, y)
+        tab.finger_up()
+        expect count_shown(tab) == ("50 dice", "50")
+      }
+      "drag" => {
+        // The count follows the finger before it lifts.
+        tab.finger_down(slider, middle, y)
+        tab.finger_move(slider, box.width, y)
+        expect count_shown(tab) == ("100 dice", "100")
+        tab.finger_up()
+      }
+      "keys" => {
+        tab.press_in(slider, "left")
+        expect count_shown(tab) == ("99 dice", "99")
+      }
+      else => {
+        tab.point_at(slider, box.width - 10.0, y)
+        tab.pointer_down()
+        tab.point_at(slider, middle, y)
+        expect count_shown(tab) == ("50 dice", "50")
+        tab.pointer_up()
+      }
+    }
+  }
 }
