@@ -43,6 +43,7 @@ There are six challenges, each with a hint, and each keeps your best pass. The l
 - A design is set aside when a link, an example, Restore, another tab or a later visit saves over it. Once the page has been opened again, Undo goes back through the last 100 of those.
 - A link whose design can't be read says so, and changes nothing. One whose design is whole but whose `challenge` is unknown opens under the challenge that's chosen.
 - Changes to the pan's count, with no verdict or other edit between them, are one step to undo.
+- A swipe that scrolls leaves the count, the test, the verdict and Undo alone, even if it begins on the count's slider. A finger sets the count by sliding sideways, or by a tap.
 - Holding S hurries through a run. A held R, S or T never pauses a run or begins another.
 - The verdict gives the median whenever at least half of the trials rang. If over 5% were silent, it says how many, in place of the middle 90%.
 - "Near the bell" has the pan's chart show only ten dice on either side of the count, within 0 to 100. The curves are cut where they leave the chart. It's off whenever the page opens, and using it abandons no test.

@@ -2,11 +2,15 @@
 import icons { Icon }
 import widgets/menus
 import widgets/tabs
-import ./design { Place, dice_count, faces }
+import ./design { Place, Quota, dice_count, faces }
 import ./die { Die, tint }
+import ./layout { Point }
 import ./notation { letter }
 import ./wording
 import ./workbench
+
+// In pixels. A browser has told a swipe from a drag by the time that a finger has gone this far.
+const shortest_slide = 16.0
 
 table Example | title: Str                    | text: Str {
   one_tray    | "One tray retiring its sixes" | "AAAAAP-100"
@@ -145,14 +149,7 @@ view QuotaField() {
     >
       <Icon name={icons.minus}/>
     </button>
-    <input
-      type="range"
-      aria-label="Dice in the pan"
-      min="1"
-      max={dice_count}
-      value={@quota}
-      on.input={workbench.set_quota(value)}
-    />
+    <QuotaSlider/>
     <button
       class="small icon"
       aria-label="One die more"
@@ -162,4 +159,43 @@ view QuotaField() {
       <Icon name={icons.plus}/>
     </button>
   </div>
+}
+
+// Chromium moves a slider to a finger as soon as it lands, even one that goes on to scroll. So that
+// count is held back until the finger slides sideways or lifts. Once the browser has taken over to
+// scroll, neither of those pointer events comes, and the count is dropped as the touch ends.
+view QuotaSlider() {
+  var landed = Point { x: 0.0, y: 0.0 }
+  var is_holding_back = false
+  var held: Quota? = none
+
+  fn follow(event: PointerEvent) {
+    moved = Point { x: event.client_x, y: event.client_y } - @landed
+    if moved.x.abs() > max(moved.y.abs(), shortest_slide) { let_through() }
+  }
+
+  fn let_through() {
+    @is_holding_back = false
+    if @held.take() is some(quota) { workbench.set_quota(quota) }
+  }
+
+  fn end_touch() {
+    @is_holding_back = false
+    @held = none
+  }
+
+  <input
+    type="range"
+    aria-label="Dice in the pan"
+    min="1"
+    max={dice_count}
+    value={workbench.design.quota}
+    on.input={if @is_holding_back { @held = value } else { workbench.set_quota(value) }}
+    on.pointerdown={@landed = Point { x: event.client_x, y: event.client_y }}
+    on.touchstart={@is_holding_back = true}
+    on.pointermove={follow(event)}
+    on.pointerup={let_through()}
+    on.touchend={end_touch()}
+    on.touchcancel={end_touch()}
+  />
 }
