@@ -1,5 +1,5 @@
 import random
-import test_tabs { BrowserTab, css, wait }
+import test_tabs { BrowserTab, css, open_tab, wait }
 import ./steps { open_design, run_trials }
 
 with test_tabs
@@ -69,4 +69,27 @@ test "whatever comes between two changes to the pan, only a verdict or an edit p
   }
 
   expect pans_after(tab, "Undo", stops.size) == stops.reversed() and tab.is_disabled("Undo")
+}
+
+test "a die more and a die fewer are no step, so one Undo takes back the link before them" {
+  tab = open_tab("/?design=AAAAAB-BBBBBP-97")
+  for button in ["One die more", "One die fewer", "One shake", "One shake", "One shake"] {
+    tab.click(button)
+  }
+
+  expect pans_after(tab, "Undo", 1) == ["100"] and tab.count(css(".tray")) == 1
+  expect pans_after(tab, "Redo", 1) == ["97"] and tab.count(css(".tray")) == 2
+  expect pans_after(tab, "One die more", 2) + pans_after(tab, "One die fewer", 1)
+    == ["98", "99", "98"]
+  expect pans_after(tab, "Undo", 1) == ["97"] and tab.count(css(".tray")) == 2
+}
+
+test "after a die fewer and a die more there's nothing to undo, and the keys leave the verdict up" {
+  tab = open_design("AAAAAP-100")
+  tab.click("One die fewer")
+  tab.click("One die more")
+  expect tab.is_disabled("Undo")
+  run_trials(tab)
+  for keys in ["ctrl+z", "ctrl+shift+z"] { tab.press(keys) }
+  expect tab.is_disabled("Undo") and tab.count(css(".score")) == 1
 }
