@@ -33,6 +33,17 @@ pub live can_remove_tray = @design.trays.size > 1
 pub live can_undo = @history.can_undo()
 pub live can_redo = @history.can_redo()
 
+// Whenever Undo or Redo can be pressed, it changes the design.
+tested claim not within_one_press().has(@design)
+
+fn within_one_press() -> List<Design> {
+  var back = copy @history, forth = copy @history, undone = @design, redone = @design
+  var reached = List<Design>()
+  if back.undo(edit undone) { reached.push(undone) }
+  if forth.redo(edit redone) { reached.push(redone) }
+  reached
+}
+
 // Another tab may remove the chosen challenge, now or before this one opened.
 task leave_removed_challenge {
   run while @picked != @challenge

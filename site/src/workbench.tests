@@ -93,3 +93,51 @@ test "after a die fewer and a die more there's nothing to undo, and the keys lea
   for keys in ["ctrl+z", "ctrl+shift+z"] { tab.press(keys) }
   expect tab.is_disabled("Undo") and tab.count(css(".score")) == 1
 }
+
+type Press = more | fewer | undo | redo
+
+test "in any order of presses, Undo and Redo go between just the counts that were stopped at" {
+  set_time_limit(240s)
+  tab = open_design("AAAAAP-50")
+  var rng = random.new(each(0..2))
+
+  // The count is at stops[at], unless it has been tuned away from there.
+  var stops: List<Int> = [50], at = 0, count = 50
+  for _ in 0..60 {
+    press = Press.all[rng.below(4)]
+    if press is :undo and count != stops[at] {
+      stops = stops[..=at] + [count]
+      at += 1
+    }
+
+    match press {
+      :more | :fewer => {
+        tab.click(if press is :more { "One die more" } else { "One die fewer" })
+        count += if press is :more { 1 } else { -1 }
+      }
+      :undo => {
+        tab.press("ctrl+z")
+        if at > 0 { at -= 1 }
+        count = stops[at]
+      }
+      :redo => {
+        tab.press("ctrl+shift+z")
+        if count == stops[at] and at + 1 < stops.size {
+          at += 1
+          count = stops[at]
+        }
+      }
+    }
+
+    expect tab.value("Dice in the pan") == "{count}"
+    expect tab.is_enabled("Undo") == (at > 0 or count != stops[at])
+    expect tab.is_enabled("Redo") == (at + 1 < stops.size and count == stops[at])
+  }
+}
+
+test "a design that a save lists twice is one step to undo" {
+  tab = open_design("AAAAAP-7")
+  tab.store(:local, "earlier", `{"designs":["PPPPPP-1","PPPPPP-2","AAAAAP-7","PPPPPP-02"]}`)
+  tab.reload()
+  expect pans_after(tab, "Undo", 2) == ["2", "1"] and tab.is_disabled("Undo")
+}
