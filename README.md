@@ -42,7 +42,7 @@ There are six challenges, each with a hint, and each keeps your best pass. The l
 - A tab in which you've changed something keeps the design and challenge that it's showing through a reload, after Back and Forward too. Any other opens on the latest that were saved.
 - A design is set aside when a link, an example, Restore, another tab or a later visit saves over it. Once the page has been opened again, Undo goes back through the last 100 of those.
 - A link whose design can't be read says so, and changes nothing. One whose design is whole but whose `challenge` is unknown opens under the challenge that's chosen.
-- Changes to the pan's count, with no verdict or other edit between them, are one step to undo.
+- Changes to the pan's count, with no verdict or other edit between them, are one step to undo. If they end where they began they're no step, and what could be redone still can. Whenever Undo or Redo can be pressed, it changes the design.
 - A swipe that scrolls leaves the count, the test, the verdict and Undo alone, even if it begins on the count's slider. A finger sets the count by sliding sideways, or by a tap.
 - Holding S hurries through a run. A held R, S or T never pauses a run or begins another.
 - The verdict gives the median whenever at least half of the trials rang. If over 5% were silent, it says how many, in place of the middle 90%.

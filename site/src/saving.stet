@@ -44,7 +44,7 @@ pub fn opening_challenge() -> Challenge { @own_challenge.found else @latest_chal
 // Undo reaches back past the start of a visit, through the designs that were set aside.
 pub fn opening_history() -> History<Design> {
   var history = History<Design>.new()
-  for design in @earlier.value.designs.filter_map(text => notation.parse(text)) {
+  for design in Set.of(@earlier.value.designs.filter_map(text => notation.parse(text))) {
     if design != opening_design() { history.record(design) }
   }
 

@@ -1,4 +1,5 @@
 // The design that's being worked on, and every way to change it.
+import extra/undo { History }
 import widgets/toasts
 import ./challenge { Challenge, Named, the_six }
 import ./chutes { lay_chutes }
@@ -16,9 +17,12 @@ var picked = saving.opening_challenge()
 pub var selected_tray: Size = 0
 var history = saving.opening_history()
 
-// Whether the latest edit changed only the quota, and has had no verdict. A slider makes dozens of
+// How things stood before a step of Undo.
+data Start { design: Design, history: History<Design> }
+
+// This is kept while edits change only the quota, and have had no verdict. A slider makes dozens of
 // those, and Undo takes them back together.
-var is_tuning = false
+var tuned_from: Start? = none
 
 // The chosen challenge is always one that's listed, under its present name.
 pub live chosen = listing.roster.find(@picked) else the_six[0]
@@ -131,7 +135,7 @@ pub fn remove_selected_tray() {
 }
 
 // Makes Undo stop at this design, whatever the next edit is.
-pub fn end_step() { @is_tuning = false }
+pub fn end_step() { @tuned_from = none }
 
 pub fn undo() {
   if @history.undo(edit @design) { after_change() }
@@ -146,14 +150,19 @@ fn change(make_change: fn(edit Design)) {
   make_change(edit changed)
   if changed == @design { return }
   is_quota_change = changed.trays == @design.trays
-  if not (is_quota_change and @is_tuning) { @history.record(@design) }
+  if not is_quota_change { end_step() }
+
+  // The step is recorded afresh at each of its edits, so there's none if it ends where it began.
+  start = @tuned_from.take() else Start { design: @design, history: @history }
+  @history = start.history
+  if changed != start.design { @history.record(start.design) }
   @design = changed
   after_change()
-  @is_tuning = is_quota_change
+  if is_quota_change { @tuned_from = start }
 }
 
 fn after_change() {
-  @is_tuning = false
+  end_step()
   @selected_tray = min(@selected_tray, @design.trays.size - 1)
   saving.save(@design, @challenge)
   dragging.cancel()
