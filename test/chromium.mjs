@@ -104,4 +104,10 @@ class Tab {
     await this.until(button)
     await this.read(`${button}.click()`)
   }
+
+  async type(selector, text) {
+    await this.until(`document.querySelector("${selector}")`)
+    await this.read(`document.querySelector("${selector}").select()`)
+    await this.send("Input.insertText", { text })
+  }
 }

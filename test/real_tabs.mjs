@@ -5,13 +5,15 @@ import assert from "node:assert/strict"
 import { test } from "node:test"
 import { inChromium } from "./chromium.mjs"
 
+const chosen = ".challenges [aria-selected=true]"
+
 // Reads the design off the machine, where each face has the tint of the place that it goes to.
 async function shown(tab) {
   const trays = await tab.read(`[...document.querySelectorAll(".tray")].map(tray =>
     [...tray.querySelectorAll(".exit")].map(face => face.classList.value.match(/tint-(.)/)[1]))`)
   const words = trays.map(tints => tints.map(tint => "PABCDEFGH"[tint]).join(""))
   const count = parseInt(await tab.text(".quota-field strong"))
-  return `${words.join("-")}-${count} under ${await tab.text(".challenges [aria-selected=true]")}`
+  return `${words.join("-")}-${count} under ${await tab.text(chosen)}`
 }
 
 for (const [moves, expected] of [
@@ -49,3 +51,35 @@ test("a reload keeps what shows, wherever Back and Forward end among a tab's thr
     })
   }
 })
+
+async function editChallenge(tab, fields) {
+  await tab.click("Edit this challenge")
+  for (const [field, text] of Object.entries(fields)) await tab.type(`#new-${field}`, text)
+  await tab.click("Save")
+}
+
+for (const [isRemoved, name, window] of [
+  [false, "Slower", "40 to 50"],
+  [true, "About thirty", "25 to 35"],
+]) {
+  test(`later tabs open on ${name}, though a second tab was moved off Slow`, () =>
+    inChromium(async open => {
+      const first = await open("/?first=8&last=12&share=90&trays=2&name=Egg+timer")
+      await first.visit("/?first=45&last=55&share=70&name=Slow")
+      const second = await open("/")
+      assert.equal(await second.text(chosen), "Slow")
+      if (isRemoved) {
+        await first.click("Remove this challenge")
+      } else {
+        await editChallenge(first, { name: "Slower" })
+        await editChallenge(first, { first: "40", last: "50" })
+      }
+
+      await second.until(`document.querySelector("${chosen}").textContent == "About thirty"`)
+      const goal = async tab => [await tab.text(chosen), await tab.text(".goal strong")]
+      const third = await open("/")
+      for (const tab of [first, third]) assert.deepEqual(await goal(tab), [name, window])
+      for (const tab of [first, second, third]) await tab.close()
+      assert.deepEqual(await goal(await open("/")), [name, window])
+    }))
+}
