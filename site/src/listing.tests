@@ -232,6 +232,32 @@ test "a tab that leaves a challenge's old terms doesn't write over the editor's 
   expect chosen_name(tab) == "About thirty" and chosen_name(open_tab("/")) == "Egg timer"
 }
 
+test "a tab that only hears of a change to the list saves nothing that other tabs would read" {
+  set_time_limit(120s)
+  tab = open_tab("/")
+  make(tab, slow)
+  listed = saved_in(tab)
+  for change in [
+    Change.remove(named(slow).challenge),
+    :correct(named(slow), named(egg_timer)),
+    :correct(named(slow), named(slower)),
+    :add(named(egg_timer)),
+  ] {
+    tab.store(:local, "challenges", json.encode(listed))
+    tab.click("Slow")
+
+    // The list comes first. Whatever else the other tab has saved is still on its way.
+    others = tab.stored_keys(:local).filter(key => key != "challenges")
+    before = others.map(key => tab.stored(:local, key))
+    var changed = copy listed
+    _ = changed.apply("other", change)
+    tab.store(:local, "challenges", json.encode(changed))
+    expect own_names(tab) == changed.own.map(it => it.name) and saved_in(tab) == changed
+    expect tab.stored_keys(:local).size == others.size + 1
+    expect others.map(key => tab.stored(:local, key)) == before
+  }
+}
+
 test "a tab whose only change was a renaming keeps its design and challenge through a reload" {
   set_time_limit(120s)
   maker = open_design("AAAAAP-7")
