@@ -60,6 +60,7 @@ There are six challenges, each with a hint, and each keeps your best pass. The l
 - An own challenge has no hint. "Next challenge" and "You've rung all six bells!" count only the six, and only follow a pass of one of them.
 - A logbook row gives an own challenge's terms, and the name that it had at the time.
 - Removing a challenge moves every tab that had it chosen to About thirty, which abandons any test there. Its logbook rows stay.
+- Being moved by another tab, after a removal or new terms, isn't a choice. A new tab or a later visit opens on the challenge that was last chosen, or under which the design was last changed.
 - A medal or a best belongs only to the exact terms that it was earned under. It returns whenever they do, by the form, a link or Restore, and the challenge then takes the name that came with them.
 - The list outlasts reloads, and tabs share it. If two tabs change it within milliseconds of each other, each puts back its own change. If that would add a thirteenth, its tab says so and drops it.
 

@@ -76,13 +76,6 @@ pub fn own_differs_from(design: Design, challenge: Challenge) -> Bool {
     and (text != notation.write(design) or @own_challenge.found != challenge)
 }
 
-// Keeps a removed challenge from being chosen by a new tab, should its terms come back.
-pub fn forget(removed: Challenge) {
-  // A tab that gave it new terms has chosen those, which this one may not have heard yet.
-  @latest_challenge.read_again()
-  if @latest_challenge.value == removed { @latest_challenge.set(:about_thirty) }
-}
-
 pub fn set_aside(design: Design) {
   text = notation.write(design)
   @earlier.change(it => {

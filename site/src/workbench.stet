@@ -48,11 +48,11 @@ fn within_one_press() -> List<Design> {
   reached
 }
 
-// Another tab may remove the chosen challenge, now or before this one opened.
+// Another tab may remove the chosen challenge, now or before this one opened. Being moved isn't a
+// choice, so what new tabs open on is left as that tab saved it.
 task leave_removed_challenge {
   run while @picked != @challenge
 
-  saving.forget(@picked)
   @picked = @challenge
   experiment.reset()
 }
