@@ -30,6 +30,20 @@ test "a trickle and a pan that doesn't fill are each explained" {
   expect text_of(tab, ".crossing").starts_with("The pan usually isn't full after 60 shakes.")
 }
 
+test "when over 5% of runs never ring, the lesson gives their share" {
+  tab = open_design("BBBPPP-BBBBBB-50")
+  for (pan, lesson) in [
+    ("50", "But 46.0% of runs are silent after 60 shakes."),
+    ("45", "But 13.6% of runs are silent after 60 shakes."),
+    ("43", "But 6.7% of runs are silent after 60 shakes."),
+    ("42", "In a stream like that, one die's luck hardly matters."),
+  ] {
+    tab.type("Dice in the pan", pan)
+    expect text_of(tab, ".crossing")
+      == "It tends to ring around shake 1, when 50.0 dice arrive per shake. {lesson}"
+  }
+}
+
 test "a pan that asks for one die isn't told to ask for fewer" {
   tab = open_design("AAAAAB-AAAAAC-AAAAAD-AAAAAE-AAAAAF-AAAAAP-1")
   expect text_of(tab, ".crossing")
