@@ -41,6 +41,50 @@ test "fewer dice are advised just when the challenge allows a count that would r
   expect crossing(odds, challenge.terms()).contains("fewer dice") == would_help
 }
 
+// Tries the machine with every count that usually rings.
+fn expect_true_lessons(take design: Design) {
+  for quota in 1..=100 {
+    design.set_quota(quota)
+    odds = Odds(design)
+    if odds.typical_time() is none { return }
+    silent = 1.0 - List.filled_by(61, shake => odds.ringing_on(shake)).sum()
+    words = crossing(odds, Challenge.about_thirty.terms())
+    expect words.starts_with("It tends to ring around shake ")
+    expect words.contains("silent") == (silent > 0.05)
+      and words.contains("luck") == (silent <= 0.05)
+    if words.cut_text(" But ").1 is some(rest) {
+      expect rest.cut('%').0.to_float() is some(said) and said.is_near(100.0 * silent, 0.0501)
+    }
+  }
+}
+
+test "the lesson gives the silent share just when it's over 5%, and only otherwise speaks of luck" (
+  sketch: Sketch,
+) {
+  expect_true_lessons(sketch.build())
+}
+
+test "silent runs come first in a stream, a middling flow and a trickle" {
+  expect_true_lessons(
+    notation.literal(
+      each(
+        "BBBPPP-BBBBBB-1",
+        "AAAABP-BBBBBB-1",
+        "AAAAAB-BBBBBC-CCCCCD-DDDDDE-EEEEEF-FFFFFG-GGGGGH-HHHHHP-1",
+        "AAAAAB-BBBBBP-1",
+      )
+    )
+  )
+}
+
+test "a machine that nearly always rings has the lesson of its flow" {
+  (design, ending) = each(
+    ("AAAAAB-BBBBBP-50", "per shake. In a stream like that, one die's luck hardly matters."),
+    ("AAAAAP-100", "per shake. That's a trickle, so the luck of a few dice decides the time."),
+  )
+  expect crossing(Odds(notation.literal(design)), Challenge.about_thirty.terms()).ends_with(ending)
+}
+
 test "a five and a six don't read as fifty-six" {
   expect chutes(notation.literal("AAAABB-ABBBBP-90")) == "A: 5,6→B · B: 1→A; 6→pan"
 }
