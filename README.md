@@ -46,6 +46,7 @@ There are six challenges, each with a hint, and each keeps your best pass. The l
 - A swipe that scrolls leaves the count, the test, the verdict and Undo alone, even if it begins on the count's slider. A finger sets the count by sliding sideways, or by a tap.
 - Holding S hurries through a run. A held R, S or T never pauses a run or begins another.
 - The verdict gives the median whenever at least half of the trials rang. If over 5% were silent, it says how many, in place of the middle 90%.
+- The words under the pan's chart say when it tends to ring, and what that flow leaves to luck. If the exact odds leave over 5% of runs silent, they give that share in place of the luck. A pan that usually isn't full gets advice instead.
 - "Near the bell" has the pan's chart show only ten dice on either side of the count, within 0 to 100. The curves are cut where they leave the chart. It's off whenever the page opens, and using it abandons no test.
 - The chosen challenge's name is never off the side of the screen. On a phone it stays at the top, and opens the list of them all.
 - In a window of 1280 by 800, the chosen name, the whole machine and its three buttons are in view without scrolling, however many challenges are listed. The machine shrinks to make room for the list, and a very wide name is cut short there until it's chosen.

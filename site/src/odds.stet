@@ -29,6 +29,9 @@ fn Odds.ringing_between(self, first: Int, last: Int) -> F64 {
   max(@rung[last] - @rung[first - 1], 0.0)
 }
 
+// The chance that a run is given up, because the bell hasn't rung by the last shake.
+pub fn Odds.silent(self) -> F64 { 1.0 - @rung[max_shakes] }
+
 // The shake by which half of all runs have rung.
 pub fn Odds.typical_time(self) -> Int? { @rung.find_where(chance => chance >= 0.5) }
 

@@ -85,12 +85,14 @@ pub fn spread(tally: Tally) -> Text {
   }
 }
 
-// Says when the pan fills, and why that time is steady or not.
+// Says when the pan fills, and why that time is steady or not, unless it too often never comes.
 pub fn crossing(odds: Odds, terms: Terms) -> Text {
   shake = odds.typical_time()
     else return "The pan usually isn't full after {max_shakes} shakes. {remedy(odds, terms)}"
   flow = odds.average_in_pan(shake) - odds.average_in_pan(shake - 1)
-  moral = if flow < 1.0 {
+  moral = if odds.silent() > 0.05 {
+    "But {percent(odds.silent())} of runs are silent after {max_shakes} shakes."
+  } else if flow < 1.0 {
     "That's a trickle, so the luck of a few dice decides the time."
   } else if flow < 2.0 {
     "A steeper curve would leave less to luck."
