@@ -56,6 +56,28 @@ test "at 1280 by 800, the chosen name, the machine and its buttons are in view, 
   }
 }
 
+test "a name with 22 line breaks takes one line, leaves the buttons in view, and is sent whole" {
+  set_time_limit(120s)
+  name = "a{"%0A".repeat(22)}b"
+  tab = open_tab("/?first=8&last=12&share=90&name={name}")
+  line = tab.bounding_box(css(".title", text: "Restless")).height
+  for _ in 0..2 {
+    expect chosen_name(tab) == "a b"
+    expect tab.bounding_box(css(".challenges [aria-selected=true] .title")).height == line
+    for target in [css("#board"), "Run", "One shake", "Skip to trials"] {
+      box = tab.bounding_box(target)
+      expect box.y >= 0.0 and box.y + box.height <= 800.0
+    }
+
+    tab.reload()
+  }
+
+  tab.click("Copy this challenge")
+  expect (tab.copied() else "").ends_with("name={name}")
+  tab.resize(390, 800)
+  expect tab.bounding_box(css(".picker .title")).height < 1.5 * line
+}
+
 test "whatever someone does, a hundred dice are drawn and counted" {
   set_time_limit(120s)
   tab = open_design("AAAABC-ABBBCP-CCCCAP-40")
