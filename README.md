@@ -55,6 +55,7 @@ There are six challenges, each with a hint, and each keeps your best pass. The l
 
 - A challenge is its terms, and they never change: editing them puts another challenge in its place. They're whole numbers: a window within shakes 1 to 60, a share from 1% to 100%, and any mix of at most so many trays (1 to 7), the pan at one count (1 to 100), and no face staying in its tray.
 - A name has 1 to 24 characters once outer spaces are dropped, counted as Unicode code points. Names may repeat.
+- A name from a link may have line breaks. Wherever it's shown, each looks like a space. Its links and saves keep them, and so does an edit that leaves the name as it looked.
 - "New challenge" opens the form with the chosen challenge's terms and no name. A condition that's left blank isn't asked for. A bad field says what's wrong, and nothing is saved. Saving lists the challenge last and chooses it, leaving the design alone.
 - No two listed challenges have the same terms. Terms that are already listed, the six included, just choose that challenge under its present name, and the page says so.
 - At most twelve own challenges are listed. A form, a link or a Restore that would add a thirteenth says so, and changes nothing.

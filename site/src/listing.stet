@@ -6,6 +6,7 @@ import widgets/toasts
 import ./challenge { Challenge, Named }
 import ./readable
 import ./roster { Correction, Outcome, Roster }
+import ./wording { quoted }
 
 // `changes` has the id of each change that went into the list. That's how a tab tells a challenge
 // that was removed on purpose from one that was written over.
@@ -81,7 +82,7 @@ fn Saved.apply(edit self, id: Str, change: Change) -> Text? {
     :correct(was, now) => match listed.correct(was.challenge, now) {
       :corrected => {}
       :already_listed =>
-        return "Another tab has just listed those terms, so “{was.name}” wasn't changed."
+        return "Another tab has just listed those terms, so {quoted(was.name)} wasn't changed."
       :not_listed => return no_longer_listed(was)
     }
     :remove(challenge) => listed.remove(challenge)
@@ -92,11 +93,11 @@ fn Saved.apply(edit self, id: Str, change: Change) -> Text? {
 }
 
 fn no_room(named: Named) -> Text {
-  "There's no room for “{named.name}”. Remove one of your twelve challenges first."
+  "There's no room for {quoted(named.name)}. Remove one of your twelve challenges first."
 }
 
 fn no_longer_listed(named: Named) -> Text {
-  "Another tab has removed “{named.name}” or changed its terms, so your edit wasn't saved."
+  "Another tab has removed {quoted(named.name)} or changed its terms, so your edit wasn't saved."
 }
 
 fn complain(complaint: Str) { toasts.show(complaint, kind: :error) }

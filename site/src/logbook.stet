@@ -150,7 +150,7 @@ pub view Logbook(...section) {
 // Names may repeat, so an own challenge has its terms too.
 view ChallengeCell(row: Row) {
   <div class="title">
-    <div>{row.title}</div>
+    <div>{wording.one_line(row.title)}</div>
     if row.challenge is :own(terms) { <small class="muted">{wording.summary(terms)}</small> }
   </div>
 }

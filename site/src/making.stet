@@ -35,7 +35,7 @@ pub view ChallengeDialog() {
 view Form(purpose: Purpose) {
   var draft = match purpose {
     :adding => Draft("", workbench.challenge.terms())
-    :editing(was) => Draft(was.name, was.challenge.terms())
+    :editing(was) => Draft(wording.one_line(was.name), was.challenge.terms())
   }
 
   var has_tried = false
@@ -54,6 +54,9 @@ view Form(purpose: Purpose) {
     named = @draft.checked() else return
     is_done = match purpose {
       :adding => workbench.take_on(named)
+      // The field shows line breaks as spaces, which mustn't count as a renaming.
+      :editing(was) if named.name == wording.one_line(was.name) =>
+        workbench.correct_challenge(was, Named { ..named, name: was.name })
       :editing(was) => workbench.correct_challenge(was, named)
     }
 

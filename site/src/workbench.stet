@@ -11,6 +11,7 @@ import ./listing
 import ./odds { Odds }
 import ./reach
 import ./saving
+import ./wording
 
 pub var design = saving.opening_design()
 var picked = saving.opening_challenge()
@@ -79,7 +80,7 @@ pub fn take_on(named: Named) -> Bool {
   if outcome == :full { return false }
   choose(named.challenge)
   if outcome == :already_listed {
-    toasts.show("Those terms are already listed, as “{@chosen.name}”.")
+    toasts.show("Those terms are already listed, as {wording.quoted(@chosen.name)}.")
   }
 
   true
