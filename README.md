@@ -18,11 +18,6 @@ There are six challenges, each with a hint, and each keeps your best pass. The l
 
 "New challenge" sets one of your own, such as a ten-shake timer, and "Edit this challenge" corrects it. "Copy this challenge" gives a link that dares a friend to pass it, without your answer.
 
-## Open questions
-
-- **Should a medal and a best follow a challenge to new terms?** The ticket for editing says that a correction keeps them. It also says that the earlier decisions stand, and one that must always hold is that they belong only to the exact terms that they were earned under. Otherwise someone could pass an easy challenge, and edit it into a hard one that shows a medal. So a renaming keeps them, and new terms leave them with the old terms, from which they can be had back.
-- **Should an edit to another listed challenge's terms be refused?** The ticket doesn't say, so the earlier decision applies: that other challenge is chosen, which abandons a test, and the list stays as it was.
-
 ## The rules
 
 - There are always exactly one hundred dice, and they start in tray A.
@@ -70,11 +65,11 @@ There are six challenges, each with a hint, and each keeps your best pass. The l
 
 - "Edit this challenge" opens the form with an own challenge's name and terms. The six don't have it. Saving corrects it where it stands, even when twelve are listed, and it stays chosen.
 - An edit never changes the design, or any other listed challenge's name, terms or place. Logbook rows stay as they were written.
-- An edit that's refused or canceled changes nothing, and nor does saving with nothing changed.
+- An edit that's refused or canceled changes nothing. Saving an untouched form just closes it, even if another tab has removed its challenge or changed its terms.
 - A new name alone keeps the medal, the best, a test that's under way and a verdict. A test that finishes afterward has the new name. Other tabs that had the challenge chosen stay on it.
 - New terms abandon the test, and move other tabs that had the challenge chosen to About thirty. The medal and best stay with the old terms, and the form says so beforehand. They return when those terms do, which an edit can bring about too. Restore on a row of the old terms lists them again, last.
 - Terms that another listed challenge has just choose that one, as for a new challenge, and the page says so. The one that was being edited stays as it was.
-- If another tab has meanwhile removed the challenge or given it new terms, saving says so and changes nothing. If it has only renamed it, the later save wins. A tab that has to put back its edit follows these same rules.
+- If another tab has meanwhile removed the challenge or given it new terms, saving a changed form says so and changes nothing. If it has only renamed it, the later save wins. A tab that has to put back its edit follows these same rules.
 
 ### Links
 

@@ -288,6 +288,19 @@ test "an open form changes nothing once another tab has removed its challenge or
   expect shown_and_saved(tab) == before
 }
 
+test "saving an untouched form just closes it, though another tab has removed or changed its terms" {
+  set_time_limit(120s)
+  (tab, other) = (open_tab("/"), open_tab("/"))
+  make(tab, slow)
+  other.click("Slow")
+  tab.click("Edit this challenge")
+  if each(true, false) { other.click("Remove this challenge") } else { edit_to(other, egg_timer) }
+  before = shown_and_saved(tab)
+  tab.click("Save")
+  expect not tab.is_visible("Save") and not says_edit_was_not_saved(tab)
+  expect shown_and_saved(tab) == before
+}
+
 test "an open form undoes another tab's renaming only if something in it has been changed" {
   set_time_limit(120s)
   (tab, other) = (open_tab("/"), open_tab("/"))
