@@ -83,3 +83,16 @@ for (const [isRemoved, name, window] of [
       assert.deepEqual(await goal(await open("/")), [name, window])
     }))
 }
+
+// With no window, Chromium sends the page this gesture's moves, and never takes over to scroll.
+test("a swipe up from the slider isn't taken for a tap, even if nothing scrolls", () =>
+  inChromium(async open => {
+    const tab = await open("/?design=AAAAAB-BBBBBP-97")
+    await tab.send("Emulation.setTouchEmulationEnabled", { enabled: true })
+    const box = await tab.read(`const slider = document.querySelector("[type=range]")
+      slider.scrollIntoView({ block: "center" })
+      slider.getBoundingClientRect().toJSON()`)
+    const [x, y] = [box.x + box.width / 2, box.y + box.height / 2]
+    await tab.send("Input.synthesizeScrollGesture", { x, y, yDistance: -180, gestureSourceType: "touch" })
+    assert.equal(await shown(tab), "AAAAAB-BBBBBP-97 under About thirty")
+  }))

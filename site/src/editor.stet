@@ -162,19 +162,18 @@ view QuotaField() {
 }
 
 // Chromium moves a slider to a finger as soon as it lands, even one that goes on to scroll. So that
-// count is held back until the finger slides sideways or lifts. Once the browser has taken over to
-// scroll, neither of those pointer events comes, and the count is dropped as the touch ends.
+// count is held back until the finger has slid sideways or tapped. Once the browser has taken over
+// to scroll, no more pointer events come, and the count is dropped as the touch ends.
 view QuotaSlider() {
   var landed = Point { x: 0.0, y: 0.0 }
   var is_holding_back = false
   var held: Quota? = none
 
-  fn follow(event: PointerEvent) {
-    moved = Point { x: event.client_x, y: event.client_y } - @landed
-    if moved.x.abs() > max(moved.y.abs(), shortest_slide) { let_through() }
-  }
-
-  fn let_through() {
+  fn follow(event: PointerEvent, has_lifted: Bool) {
+    (dx, dy) = ((event.client_x - @landed.x).abs(), (event.client_y - @landed.y).abs())
+    has_slid = dx > max(dy, shortest_slide)
+    has_tapped = has_lifted and dy <= shortest_slide
+    if not (has_slid or has_tapped) { return }
     @is_holding_back = false
     if @held.take() is some(quota) { workbench.set_quota(quota) }
   }
@@ -193,8 +192,8 @@ view QuotaSlider() {
     on.input={if @is_holding_back { @held = value } else { workbench.set_quota(value) }}
     on.pointerdown={@landed = Point { x: event.client_x, y: event.client_y }}
     on.touchstart={@is_holding_back = true}
-    on.pointermove={follow(event)}
-    on.pointerup={let_through()}
+    on.pointermove={follow(event, false)}
+    on.pointerup={follow(event, true)}
     on.touchend={end_touch()}
     on.touchcancel={end_touch()}
   />
