@@ -2,11 +2,11 @@
 
 Link trays that pass dice along by the faces they roll, and make a hundred unreliable parts ring a bell after about thirty shakes. The page is HTML and SVG, written in Stet. Stet's pages are experimental, and this one has only been tried in Chromium.
 
-    stet run --watch    # serves the page, and prints its address
-    stet test           # needs Node 22.15 or later, and Chromium
-    stet test --scripts # also drives the built site in real tabs
+    stet run --watch       # serves the page, and prints its address
+    stet test              # needs Node 22.15 or later, and Chromium
+    stet test --scripts    # also drives the built site in real tabs
     stet prove
-    stet release        # writes site/dist, to be served at the top of a site
+    stet release           # writes site/dist, to be served at the top of a site
 
 ## Using it
 
@@ -140,13 +140,18 @@ Besides what's named above:
 - That editing a challenge leaves the design alone, that a bad, canceled or empty edit changes nothing, and what a new name or new terms do to a test, a medal, a best, the logbook and other tabs.
 - That the chosen challenge's name is in view, with eighteen listed, on screens from 320 pixels wide. At 1280 by 800 the machine and its buttons are too, with none, one and twelve own challenges, wide names and every medal.
 - The median, and when it's given.
-- Which events end a step of Undo, in drawn orders.
+- Which events end a step of Undo, and where Undo and Redo stop, in drawn orders. That each changes the design whenever it can be pressed is a `tested claim` in workbench.stet.
+- That a reload keeps what a tab shows, after each kind of change, and after Back and Forward.
+- That a tab which only hears of a change to the list saves nothing for other tabs.
+- That a swipe which scrolls changes neither the design nor the verdict, from the slider and each other kind of control. The touch is emulated, and no real phone has been tried.
+- That the chart's lesson gives the silent share just when it's over 5%, and only otherwise speaks of luck, for drawn machines with every count.
+- That each kind of line break looks like a space wherever a name is shown, and stays in its links and saves.
 - That each face is on its chute, inside the drawing and clear of the trays and other faces, in drawn machines of every size. Two crowded ones are also measured on the page.
 - That the page's 500 trials are separate, by how far its bars stray from the exact odds.
 - That a comparison ends when its row leaves the logbook, which is a `tested claim` in logbook.stet.
 - What the page shows and does. Page tests read back the dice, flags, marks on the trays' tabs, bars, curves, scores and logbook. They interrupt drags and runs, and interrupt trials by an edit, another challenge, Undo, Redo, Restore and a second tab.
 
-The tests of several tabs run in a simulated browser, and real tabs can hear of each other's saves differently (REVIEWS.md). No test listens to the sound, or sees a color or an outline: a tab's mark is read by its class and its spoken name.
+In page tests, tabs read each other's saves at once and Back loads the page again, which isn't so of real tabs. So test/real_tabs.mjs drives the built site in Chromium, through Back and Forward, and an edit and a removal with a second tab open. No test listens to the sound, or sees a color or an outline: a tab's mark is read by its class and its spoken name.
 
 ## What's checked as the page runs
 
