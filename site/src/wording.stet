@@ -11,7 +11,16 @@ pub fn name_of(place: Place) -> Text {
 }
 
 // All of Unicode's. The pair comes first, since it's one break.
-const line_breaks: List<Text> = ["\r\n", "\n", "\r", "\u{b}", "\u{c}", "\u{85}", "\u{2028}", "\u{2029}"]
+const line_breaks: List<Text> = [
+  "\r\n",
+  "\n",
+  "\r",
+  "\u{b}",
+  "\u{c}",
+  "\u{85}",
+  "\u{2028}",
+  "\u{2029}",
+]
 
 // A challenge's name as it's shown. One from a link may have line breaks, which look like spaces.
 pub fn one_line(name: Str) -> Text {
@@ -98,7 +107,7 @@ pub fn spread(tally: Tally) -> Text {
   }
 }
 
-// Says when the pan fills, and why that time is steady or not, unless it too often never comes.
+// Says when the pan fills, and then how often it never does, or else how steady that time is.
 pub fn crossing(odds: Odds, terms: Terms) -> Text {
   shake = odds.typical_time()
     else return "The pan usually isn't full after {max_shakes} shakes. {remedy(odds, terms)}"
