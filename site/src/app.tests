@@ -3,7 +3,7 @@ import test_tabs { css, open_blank_tab, open_tab, role }
 import ./challenge { the_six }
 import ./draft { Draft }
 import ./samples { named, timer }
-import ./steps { chosen_name, open_design, run_trials }
+import ./steps { chosen_name, copy_by, is_in_view, open_design, run_trials, store_list }
 
 with test_tabs
 
@@ -36,7 +36,7 @@ test "at 1280 by 800, the chosen name, the machine and its buttons are in view, 
     }))
 
     listed = the_six + own
-    tab.store(:local, "challenges", "\{\"own\":{json.encode(own)}}")
+    store_list(tab, own)
 
     // Medals take room in the list too.
     tab.store(:local, "passed", json.encode(listed.map(it => it.challenge)))
@@ -48,9 +48,7 @@ test "at 1280 by 800, the chosen name, the machine and its buttons are in view, 
       expect not tab.overflows_horizontally(name)
       for target in [name, css("#board")]
           + ["Run", "One shake", "Skip to trials"].map(label => role(:button, label)) {
-        box = tab.bounding_box(target)
-        expect box.x >= 0.0 and box.x + box.width <= 1280.0
-        expect box.y >= 0.0 and box.y + box.height <= 800.0
+        expect is_in_view(tab, target, 1280, 800)
       }
     }
   }
@@ -65,15 +63,13 @@ test "a name with 22 line breaks takes one line, leaves the buttons in view, and
     expect chosen_name(tab) == "a b"
     expect tab.bounding_box(css(".challenges [aria-selected=true] .title")).height == line
     for target in [css("#board"), "Run", "One shake", "Skip to trials"] {
-      box = tab.bounding_box(target)
-      expect box.y >= 0.0 and box.y + box.height <= 800.0
+      expect is_in_view(tab, target, 1280, 800)
     }
 
     tab.reload()
   }
 
-  tab.click("Copy this challenge")
-  expect (tab.copied() else "").ends_with("name={name}")
+  expect copy_by(tab, "Copy this challenge").ends_with("name={name}")
   tab.resize(390, 800)
   expect tab.bounding_box(css(".picker .title")).height < 1.5 * line
 }

@@ -1,8 +1,9 @@
-import json
-import test_tabs { BrowserTab, css, role, wait }
+import test_tabs { css, role, wait }
 import ./draft { Draft }
 import ./samples { named, timer }
-import ./steps { follow_link, make, medal_and_best, open_design, run_trials, text_of }
+import ./steps {
+  follow_link, is_in_view, make, medal_and_best, open_design, run_trials, store_list, text_of,
+}
 
 with test_tabs
 
@@ -108,11 +109,6 @@ test "no own challenge comes next after the sixth" {
   expect text_of(tab, ".outcome") == "Passed." and not tab.is_visible("Next challenge")
 }
 
-fn is_in_view(tab: BrowserTab, selector: Str, width: Int) -> Bool {
-  box = tab.bounding_box(css(selector))
-  box.x >= 0.0 and box.x + box.width <= F64(width) and box.y >= 0.0 and box.y + box.height <= 667.0
-}
-
 test "with eighteen challenges of the widest names, the chosen one is in view on any screen" {
   set_time_limit(240s)
   tab = open_design("PPPPPP-1")
@@ -121,7 +117,7 @@ test "with eighteen challenges of the widest names, the chosen one is in view on
     name: "{"W".repeat(22)}{index + 10}",
   }))
 
-  tab.store(:local, "challenges", "\{\"own\":{json.encode(own)}}")
+  store_list(tab, own)
   tab.click(own[11].name)
   run_trials(tab)
   shown = ":is(.picker, .challenges [aria-selected=true]) .title"
@@ -129,7 +125,7 @@ test "with eighteen challenges of the widest names, the chosen one is in view on
     tab.resize(width, 667)
     tab.hover(css("h1"))
     if width == 390 { tab.reload() }
-    expect text_of(tab, shown) == own[11].name and is_in_view(tab, shown, width)
+    expect text_of(tab, shown) == own[11].name and is_in_view(tab, css(shown), width, 667)
     expect not tab.overflows_horizontally(css("html")) and tab.is_visible("New challenge")
   }
 
@@ -137,11 +133,11 @@ test "with eighteen challenges of the widest names, the chosen one is in view on
   expect tab.texts(css("[role=option] .title")).size == 18
   tab.click(role(:option, "The first die"))
   tab.reload()
-  expect text_of(tab, shown) == "The first die" and is_in_view(tab, shown, 390)
+  expect text_of(tab, shown) == "The first die" and is_in_view(tab, css(shown), 390, 667)
   expect text_of(tab, ".goal").contains("22 to 38")
 
   // This scrolls far down the page.
   tab.click("Restore test 1")
-  expect text_of(tab, shown) == own[11].name and is_in_view(tab, shown, 390)
+  expect text_of(tab, shown) == own[11].name and is_in_view(tab, css(shown), 390, 667)
   expect not tab.bounding_box(css("#board")).overlaps(tab.bounding_box(css(".phone-bar")))
 }

@@ -1,5 +1,5 @@
 import test_tabs { BrowserTab, css, open_blank_tab, open_tab, role }
-import ./steps { faces_on, follow_link, open_design, run_trials, text_of }
+import ./steps { faces_on, follow_link, open_design, pan_count, run_trials, text_of }
 
 with test_tabs
 
@@ -155,27 +155,22 @@ fn swipe(tab: BrowserTab, target: Str, across: F64, path: [(F64, F64)]) -> Bool 
   tab.bounding_box(css("h1")).y != top
 }
 
-// The count in words, and where the slider's handle is.
-fn count_shown(tab: BrowserTab) -> (Text, Text) {
-  (text_of(tab, ".quota-field strong"), tab.value(slider))
-}
-
 test "a swipe up from the slider or its handle scrolls, and leaves the count, verdict and Undo" {
   set_time_limit(120s)
   tab = open_on_phone("AAAAAB-BBBBBP-97")
   run_trials(tab)
   for across in [0.5, 0.94] {
     expect swipe(tab, slider, across, [(0.0, -180.0)])
-    expect count_shown(tab) == ("97 dice", "97") and tab.count(css(".score")) == 1
+    expect pan_count(tab) == 97 and tab.count(css(".score")) == 1
   }
 
   tab.click("Undo")
-  expect count_shown(tab) == ("100 dice", "100") and tab.count(css(".tray")) == 1
-  expect not swipe(tab, slider, 0.97, [(-270.0, 0.0)]) and count_shown(tab) == ("1 die", "1")
+  expect pan_count(tab) == 100 and tab.count(css(".tray")) == 1
+  expect not swipe(tab, slider, 0.97, [(-270.0, 0.0)]) and pan_count(tab) == 1
 }
 
-fn at_stake(tab: BrowserTab) -> (Text, Text, Text?) {
-  (text_of(tab, ".goal, .quota-field, .score"), tab.value(slider), tab.stored(:local, "design"))
+fn at_stake(tab: BrowserTab) -> (Text, Int, Text?) {
+  (text_of(tab, ".goal, .quota-field, .score"), pan_count(tab), tab.stored(:local, "design"))
 }
 
 test "no swipe that scrolls changes the design, the challenge or the verdict, wherever it begins" {
@@ -216,24 +211,24 @@ test "after a swipe, a tap, a sideways drag, the keys and the mouse each set the
       "tap" => {
         tab.finger_down(slider, middle, y)
         tab.finger_up()
-        expect count_shown(tab) == ("50 dice", "50")
+        expect pan_count(tab) == 50
       }
       "drag" => {
         // The count follows the finger before it lifts.
         tab.finger_down(slider, middle, y)
         tab.finger_move(slider, box.width, y)
-        expect count_shown(tab) == ("100 dice", "100")
+        expect pan_count(tab) == 100
         tab.finger_up()
       }
       "keys" => {
         tab.press_in(slider, "left")
-        expect count_shown(tab) == ("99 dice", "99")
+        expect pan_count(tab) == 99
       }
       else => {
         tab.point_at(slider, box.width - 10.0, y)
         tab.pointer_down()
         tab.point_at(slider, middle, y)
-        expect count_shown(tab) == ("50 dice", "50")
+        expect pan_count(tab) == 50
         tab.pointer_up()
       }
     }

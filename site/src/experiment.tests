@@ -7,7 +7,7 @@ fn counts(tab: BrowserTab) -> List<Int> {
   tab.texts(css("#board .count")).filter_map(count => count.to_int())
 }
 
-fn timer(tab: BrowserTab) -> Text { tab.texts(role(:timer)).join("") }
+fn shakes_shown(tab: BrowserTab) -> Text { tab.texts(role(:timer)).join("") }
 
 // How many dice are drawn on each shelf.
 fn drawn_counts(tab: BrowserTab) -> List<Int> {
@@ -19,17 +19,19 @@ test "each shake moves the dice one tray, and the bell rings when the pan fills"
   tab = open_design("BBBBBB-PPPPPP-100")
   tab.click("One shake")
   wait(3s)
-  expect counts(tab) == [0, 100, 0] and timer(tab) == "Shake 1" and tab.count(css(".ringing")) == 0
+  expect counts(tab) == [0, 100, 0]
+    and shakes_shown(tab) == "Shake 1"
+    and tab.count(css(".ringing")) == 0
   tab.click("One shake")
   wait(2s)
-  expect counts(tab) == [0, 0, 100] and timer(tab) == "Rang on 2"
+  expect counts(tab) == [0, 0, 100] and shakes_shown(tab) == "Rang on 2"
   expect tab.count(css(".ringing")) == 1
 }
 
 test "the dice that are drawn on each shelf are the ones that it counts" {
   tab = open_design("AAAABC-ABBBCP-CCCCAP-100")
   for _ in 0..4 { tab.click("One shake") }
-  expect becomes_true(3s, () => timer(tab) == "Shake 4")
+  expect becomes_true(3s, () => shakes_shown(tab) == "Shake 4")
   expect drawn_counts(tab) == counts(tab) and counts(tab).sum() == 100
 }
 
@@ -39,10 +41,10 @@ test "a paused run stays where it is, and resumes from there" {
   wait(600ms)
   tab.click("Pause")
   wait(5s)
-  expect timer(tab) == "Shake 1"
+  expect shakes_shown(tab) == "Shake 1"
   tab.click("Resume")
-  expect timer(tab) == "Shake 1"
-  expect becomes_true(3s, () => timer(tab) == "Rang on 3")
+  expect shakes_shown(tab) == "Shake 1"
+  expect becomes_true(3s, () => shakes_shown(tab) == "Rang on 3")
 }
 
 test "an edit in the middle of a shake puts every die back" {
@@ -51,25 +53,25 @@ test "an edit in the middle of a shake puts every die back" {
   wait(1800ms)
   tab.click("Remove tray A")
   wait(2s)
-  expect counts(tab) == [100, 0, 0] and timer(tab) == "Shake 0" and tab.is_visible("Run")
+  expect counts(tab) == [100, 0, 0] and shakes_shown(tab) == "Shake 0" and tab.is_visible("Run")
 }
 
 test "a machine that can't ring is given up" {
   tab = open_design("AAAAAA-1")
   tab.click("Skip to trials")
-  expect timer(tab) == "Silent at 60" and tab.count(css(".ringing")) == 0
+  expect shakes_shown(tab) == "Silent at 60" and tab.count(css(".ringing")) == 0
   tab.click("Run again")
-  expect timer(tab) == "Shake 0"
+  expect shakes_shown(tab) == "Shake 0"
 }
 
 test "the keys shake and run, and one shake too many doesn't spoil the trials" {
   tab = open_design("BBBBBB-PPPPPP-100")
   for _ in 0..5 { tab.press("s") }
-  expect becomes_true(5s, () => tab.count(css(".score")) == 1) and timer(tab) == "Rang on 2"
+  expect becomes_true(5s, () => tab.count(css(".score")) == 1) and shakes_shown(tab) == "Rang on 2"
   tab.press("r")
-  expect tab.is_visible("Pause") and timer(tab) == "Shake 0"
+  expect tab.is_visible("Pause") and shakes_shown(tab) == "Shake 0"
   tab.press("t")
-  expect timer(tab) == "Rang on 2"
+  expect shakes_shown(tab) == "Rang on 2"
 }
 
 test "dice are seen to travel, except by someone who asked for less motion" {
@@ -116,7 +118,7 @@ test "Undo, Redo and Restore abandon the trials, and the next test is all of the
   run_half_the_trials(tab)
   tab.click(button)
   wait(5s)
-  expect text_of(tab, ".timings dd") == "0 | 0 | 0" and timer(tab) == "Shake 0"
+  expect text_of(tab, ".timings dd") == "0 | 0 | 0" and shakes_shown(tab) == "Shake 0"
   expect tab.count(css(".score, .medal")) == 0 and tab.count(css(".chutes")) == 1
 
   run_trials(tab)

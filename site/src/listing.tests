@@ -1,9 +1,9 @@
 import test_tabs { BrowserTab, css, open_tab, wait }
 import ./draft { Draft }
-import ./samples { egg_timer, named, slow, timer }
+import ./samples { egg_timer, named, slow, timer, timers }
 import ./steps {
   chosen_name, edit_to, finish_thirty_tests, make, medal_and_best, open_design, own_names,
-  run_trials, save_form, shown_and_saved, text_of,
+  run_trials, save_form, shown_and_saved, store_list, text_of,
 }
 
 with test_tabs
@@ -122,7 +122,8 @@ test "two tabs fill one list, and nothing adds a thirteenth" {
 test "an entry that's unreadable or repeated costs none of the others, and takes no room" {
   set_time_limit(120s)
   tab = open_tab("/")
-  whole = json.encode(Saved { own: List.filled_by(12, index => named(timer(index + 1))) })
+  store_list(tab, timers(12))
+  whole = tab.stored(:local, "challenges") else ""
   for (good, bad) in [
     (`"Timer 5"`, `""`),
     (`"Timer 5"`, `" Timer 5"`),
@@ -167,12 +168,12 @@ test "an addition and a removal each outlast another tab's save that crossed wit
 
 test "when two tabs add a twelfth at once, the one that loses says so" {
   tab = open_tab("/")
-  eleven = Saved { own: List.filled_by(11, index => named(timer(index + 1))) }
-  tab.store(:local, "challenges", json.encode(eleven))
+  store_list(tab, timers(11))
+  eleven = saved_in(tab)
   make(tab, egg_timer)
   cross(tab, eleven, :add(named(timer(12))))
   expect says_no_room(tab, "Egg timer") and chosen_name(tab) == "About thirty"
-  expect saved_in(tab).own == eleven.own + [named(timer(12))]
+  expect saved_in(tab).own == timers(12)
 
   tab.click("Timer 1")
   tab.click("Remove this challenge")
@@ -390,8 +391,7 @@ fn looks_of_name(encoded: Str) -> List<(Text, List<(F64, F64)>)> {
 
   tab.press("escape")
   tab.click("Edit this challenge")
-  full = Saved { ..saved_in(tab), own: List.filled_by(12, index => named(timer(index + 1))) }
-  tab.store(:local, "challenges", json.encode(full))
+  store_list(tab, timers(12))
   tab.type("% of trials", "50")
   tab.click("Save")
   expect tab.has_text(css("body"), "so your edit wasn't saved")

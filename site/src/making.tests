@@ -1,7 +1,7 @@
 import test_tabs { BrowserTab, css, open_tab, role, wait }
 import ./samples { egg_timer, slow }
 import ./steps {
-  chosen_name, edit_to, faces_on, make, medal_and_best, open_design, own_names, run_trials,
+  chosen_name, copy_by, edit_to, faces_on, make, medal_and_best, open_design, own_names, run_trials,
   save_form, shown_and_saved, text_of,
 }
 
@@ -155,8 +155,7 @@ test "the goal, conditions, charts and links follow new terms, and the design st
   edit_to(tab, Draft { ..narrower, trays: "" })
   run_trials(tab)
   expect text_of(tab, ".outcome, .long-run") == "Passed. | In the long run, 91.1% are on time."
-  tab.click("Copy this challenge")
-  friend = open_tab("/?{(tab.copied() else "").cut('?').1 else ""}", browser: "friend")
+  friend = open_tab(copy_by(tab, "Copy this challenge"), browser: "friend")
   expect chosen_name(friend) == "Egg timer" and text_of(friend, ".goal, .condition") == goal
 }
 

@@ -13,6 +13,11 @@ pub fn timer(shake: Int) -> Draft {
 
 pub fn named(typed: Draft) -> Named { typed.checked() else panic("not a challenge") }
 
+// Timer 1, Timer 2 and so on. Twelve of them fill the list.
+pub fn timers(count: Size) -> List<Named> {
+  List.filled_by(count, index => named(timer(index + 1)))
+}
+
 pub data Sketch { extra_trays: u8, chutes: List<(u8, Face, u8)>, quota: Quota }
 
 // Turns generated numbers into a design, by the same edits that a person makes.

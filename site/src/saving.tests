@@ -1,7 +1,7 @@
 import random
 import test_tabs { BrowserTab, open_tab }
 import ./samples { egg_timer, timer }
-import ./steps { make, own_names, open_design, run_trials, text_of }
+import ./steps { make, own_names, open_design, pan_count, run_trials, text_of }
 
 with test_tabs
 
@@ -20,7 +20,7 @@ test "a reload keeps a tab's own design and challenge, whatever another tab has 
   other.click("One die fewer")
   other.click("Clockwork")
   tab.reload()
-  expect text_of(tab, ".quota-field strong") == "8 dice"
+  expect pan_count(tab) == 8
   expect text_of(tab, ".goal").contains("25 to 35")
 }
 
@@ -58,16 +58,14 @@ test "whatever a tab has changed, and whatever others have saved since, a reload
 
 type Step = tune | follow_link | pick_example | reload | reload_and_undo | reopen
 
-// The designs below are told apart by their pans.
-fn pan_of(tab: BrowserTab) -> Text { text_of(tab, ".quota-field strong") }
-
-// The design that a new tab opens on, and all that Undo brings back there.
-fn pans_within_reach() -> List<Text> {
+// The design that a new tab opens on, and all that Undo brings back there. The designs below are
+// told apart by their pans.
+fn pans_within_reach() -> List<Int> {
   tab = open_tab("/")
-  var pans: List<Text> = [pan_of(tab)]
+  var pans: List<Int> = [pan_count(tab)]
   while tab.is_enabled("Undo") {
     tab.click("Undo")
-    pans.push(pan_of(tab))
+    pans.push(pan_count(tab))
   }
 
   pans
@@ -76,15 +74,15 @@ fn pans_within_reach() -> List<Text> {
 test "in two tabs, every design that wasn't edited away is there on the next visit" {
   set_time_limit(240s)
   var tabs = [open_design("AAAAAP-7"), open_tab("/")]
-  var seen = List<Text>(), edited_away = List<Text>()
+  var seen = List<Int>(), edited_away = List<Int>()
 
   // A visit takes seconds, so there are only a few, each with every step twice in a drawn order.
   var rng = random.new(each(0..5)), steps = Step.all[..] + Step.all
   rng.shuffle(edit steps)
   for turn, step in steps {
     edit tab = tabs[rng.below(2)]
-    seen.push(pan_of(tab))
-    if step == :tune { edited_away.push(pan_of(tab)) }
+    seen.push(pan_count(tab))
+    if step == :tune { edited_away.push(pan_count(tab)) }
     match step {
       :tune => tab.type("Dice in the pan", "{10 + turn}")
       :follow_link => tab.visit("/?design=PPPPPP-{10 + turn}")
@@ -105,7 +103,7 @@ test "in two tabs, every design that wasn't edited away is there on the next vis
   }
 
   for tab in tabs {
-    seen.push(pan_of(tab))
+    seen.push(pan_count(tab))
     tab.close()
   }
 
@@ -118,7 +116,7 @@ test "a tab that slept through another's save still sets that design aside" {
   tab.click("One die more")
   tab.store(:local, "design", `"PPPPPP-50"`, is_heard: false)
   tab.click("One die more")
-  expect pans_within_reach() == ["9 dice", "50 dice", "7 dice"]
+  expect pans_within_reach() == [9, 50, 7]
 }
 
 test "only the oldest design is dropped, when more than a hundred have been set aside" {
@@ -182,5 +180,5 @@ test "in every saved list, unreadable entries neither hide the others nor take t
     expect now != text and now.contains(text.cut(']').0.cut('[').1 else panic("no list"))
   }
 
-  expect pans_within_reach() == ["89 dice", "97 dice", "96 dice"]
+  expect pans_within_reach() == [89, 97, 96]
 }

@@ -1,9 +1,9 @@
-import test_tabs { BrowserTab, open_tab }
+import test_tabs { open_tab }
 import ./draft { Draft }
 import ./samples { egg_timer }
 import ./steps {
-  chosen_name, faces_on, make, medal_and_best, open_design, own_names, run_trials, shown_and_saved,
-  text_of,
+  chosen_name, copy_by, faces_on, make, medal_and_best, open_design, own_names, run_trials,
+  shown_and_saved, text_of,
 }
 
 with test_tabs
@@ -11,9 +11,7 @@ with test_tabs
 test "a copied link opens the same design and challenge for a friend" {
   tab = open_design("AAAABB-BBBBBP-42")
   tab.click("Clockwork")
-  tab.click("Copy a link")
-  link = tab.copied() else ""
-  friend = open_tab("/?{link.cut('?').1 else ""}", browser: "friend")
+  friend = open_tab(copy_by(tab, "Copy a link"), browser: "friend")
   expect faces_on(friend, "AB") == [5, 6] and friend.is_visible("42 dice")
   expect text_of(friend, ".goal").contains("29 to 31")
 
@@ -62,11 +60,6 @@ test "a whole design with an unknown challenge opens under the one that's chosen
   tab.click("Clockwork")
   tab.visit("/?design=PPPPPP-9&challenge=sundial")
   expect tab.is_visible("9 dice") and text_of(tab, ".goal").contains("29 to 31")
-}
-
-fn copy_by(tab: BrowserTab, button: Str) -> Text {
-  tab.click(button)
-  "/?{(tab.copied() else "").cut('?').1 else ""}"
 }
 
 test "a friend gets a challenge's exact name and terms, no medal, and a design only if it's sent" {

@@ -1,5 +1,7 @@
 // Steps that the page tests share.
+import json { Json }
 import test_tabs { BrowserTab, becomes_true, css, open_tab, wait }
+import ./challenge { Named }
 import ./draft { Draft }
 
 // Opens the page on a design, which is given in the notation.
@@ -32,6 +34,26 @@ pub fn text_of(tab: BrowserTab, selector: Str) -> Text { tab.texts(css(selector)
 
 pub fn number_at(tab: BrowserTab, selector: Str, attribute: Str) -> F64 {
   (tab.attribute(css(selector), attribute) else "").to_float() else panic("not a number")
+}
+
+// The pan's count, on which the slider's handle and the words above it have to agree.
+pub fn pan_count(tab: BrowserTab) -> Int {
+  count = tab.value("Dice in the pan").to_int() else panic("not a number")
+  expect text_of(tab, ".quota-field strong") == if count == 1 { "1 die" } else { "{count} dice" }
+  count
+}
+
+// Whether all of the target is inside a window of this size.
+pub fn is_in_view(tab: BrowserTab, target: Str, width: Int, height: Int) -> Bool {
+  box = tab.bounding_box(target)
+  (right, bottom) = (box.x + box.width, box.y + box.height)
+  box.x >= 0.0 and box.y >= 0.0 and right <= F64(width) and bottom <= F64(height)
+}
+
+// Presses a button that copies a link, and gives that link as an address to visit.
+pub fn copy_by(tab: BrowserTab, button: Str) -> Text {
+  tab.click(button)
+  "/?{(tab.copied() else "").cut('?').1 else ""}"
 }
 
 // Fills in every field of the open form, and presses Save.
@@ -68,6 +90,14 @@ pub fn chosen_name(tab: BrowserTab) -> Text { text_of(tab, ".challenges [aria-se
 
 // The names that are listed after the six.
 pub fn own_names(tab: BrowserTab) -> List<Text> { tab.texts(css(".challenges [role=tab]"))[6..] }
+
+data StoredList is Json { own: List<Named> = [], changes: List<Text>? = none }
+
+// Makes these the own challenges, as another tab would after hearing of every change so far.
+pub fn store_list(tab: BrowserTab, own: [Named]) {
+  stored = json.decode<StoredList>(tab.stored(:local, "challenges") else "\{}")
+  tab.store(:local, "challenges", json.encode(StoredList { ..stored, own }))
+}
 
 // Whether the chosen challenge shows a medal, and whether it shows a best.
 pub fn medal_and_best(tab: BrowserTab) -> (Bool, Bool) {

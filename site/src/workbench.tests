@@ -1,14 +1,14 @@
 import random
 import test_tabs { BrowserTab, css, open_tab, wait }
-import ./steps { open_design, run_trials }
+import ./steps { open_design, pan_count, run_trials }
 
 with test_tabs
 
 // Presses the button this many times, and gives the pan's count after each.
-fn pans_after(tab: BrowserTab, button: Str, presses: Size) -> List<Text> {
+fn pans_after(tab: BrowserTab, button: Str, presses: Size) -> List<Int> {
   List.filled_by(presses, _ => {
     tab.click(button)
-    tab.value("Dice in the pan")
+    pan_count(tab)
   })
 }
 
@@ -20,13 +20,13 @@ test "Undo and Redo stop at each count that was tested" {
     if is_testing { run_trials(tab) }
   }
 
-  expect pans_after(tab, "One die more", 2) == ["98", "99"]
+  expect pans_after(tab, "One die more", 2) == [98, 99]
   if is_testing {
-    expect pans_after(tab, "Undo", 1) == ["97"]
-    expect pans_after(tab, "Undo", 2) == ["95", "94"]
-    expect pans_after(tab, "Redo", 3) == ["95", "97", "99"]
+    expect pans_after(tab, "Undo", 1) == [97]
+    expect pans_after(tab, "Undo", 2) == [95, 94]
+    expect pans_after(tab, "Redo", 3) == [95, 97, 99]
   } else {
-    expect pans_after(tab, "Undo", 1) == ["94"]
+    expect pans_after(tab, "Undo", 1) == [94]
   }
 }
 
@@ -41,10 +41,10 @@ test "whatever comes between two changes to the pan, only a verdict or an edit p
   var rng = random.new(start), interludes = Interlude.all[..] + [:verdict]
   rng.shuffle(edit interludes)
 
-  var stops: List<Text> = ["{start}"]
+  var stops: List<Int> = [start]
   tab.click("One die more")
   for interlude in interludes {
-    pan = tab.value("Dice in the pan")
+    pan = pan_count(tab)
     match interlude {
       :nothing => {}
       :one_shake => tab.click("One shake")
@@ -77,11 +77,10 @@ test "a die more and a die fewer are no step, so one Undo takes back the link be
     tab.click(button)
   }
 
-  expect pans_after(tab, "Undo", 1) == ["100"] and tab.count(css(".tray")) == 1
-  expect pans_after(tab, "Redo", 1) == ["97"] and tab.count(css(".tray")) == 2
-  expect pans_after(tab, "One die more", 2) + pans_after(tab, "One die fewer", 1)
-    == ["98", "99", "98"]
-  expect pans_after(tab, "Undo", 1) == ["97"] and tab.count(css(".tray")) == 2
+  expect pans_after(tab, "Undo", 1) == [100] and tab.count(css(".tray")) == 1
+  expect pans_after(tab, "Redo", 1) == [97] and tab.count(css(".tray")) == 2
+  expect pans_after(tab, "One die more", 2) + pans_after(tab, "One die fewer", 1) == [98, 99, 98]
+  expect pans_after(tab, "Undo", 1) == [97] and tab.count(css(".tray")) == 2
 }
 
 test "after a die fewer and a die more there's nothing to undo, and the keys leave the verdict up" {
@@ -129,7 +128,7 @@ test "in any order of presses, Undo and Redo go between just the counts that wer
       }
     }
 
-    expect tab.value("Dice in the pan") == "{count}"
+    expect pan_count(tab) == count
     expect tab.is_enabled("Undo") == (at > 0 or count != stops[at])
     expect tab.is_enabled("Redo") == (at + 1 < stops.size and count == stops[at])
   }
@@ -139,5 +138,5 @@ test "a design that a save lists twice is one step to undo" {
   tab = open_design("AAAAAP-7")
   tab.store(:local, "earlier", `{"designs":["PPPPPP-1","PPPPPP-2","AAAAAP-7","PPPPPP-02"]}`)
   tab.reload()
-  expect pans_after(tab, "Undo", 2) == ["2", "1"] and tab.is_disabled("Undo")
+  expect pans_after(tab, "Undo", 2) == [2, 1] and tab.is_disabled("Undo")
 }
