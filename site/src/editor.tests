@@ -1,5 +1,5 @@
 import test_tabs { BrowserTab, css, open_blank_tab, open_tab, role }
-import ./steps { faces_on, follow_link, open_design, pan_count, run_trials, text_of }
+import ./steps { design_of, faces_on, follow_link, open_design, pan_count, run_trials, text_of }
 
 with test_tabs
 
@@ -232,5 +232,19 @@ test "after a swipe, a tap, a sideways drag, the keys and the mouse each set the
         tab.pointer_up()
       }
     }
+  }
+}
+
+test "a tap on the slider and a drag from there are one step to undo" {
+  set_time_limit(120s)
+  tab = open_on_phone("AAAAAB-BBBBBP-97")
+  run_trials(tab)
+  tab.tap(slider)
+  expect pan_count(tab) != 97 and tab.count(css(".score")) == 0
+  half = tab.bounding_box(slider).width / 2.0
+  expect not swipe(tab, slider, 0.5, [(-half, 0.0)]) and pan_count(tab) == 1
+  for design in ["AAAAAB-BBBBBP-97", "AAAAAP-100"] {
+    tab.click("Undo")
+    expect design_of(tab) == design
   }
 }

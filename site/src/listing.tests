@@ -2,8 +2,8 @@ import test_tabs { BrowserTab, css, open_tab, wait }
 import ./draft { Draft }
 import ./samples { egg_timer, named, slow, timer, timers }
 import ./steps {
-  chosen_name, edit_to, finish_thirty_tests, make, medal_and_best, open_design, own_names,
-  run_trials, save_form, shown_and_saved, store_list, text_of,
+  chosen_name, copy_by, design_of, edit_to, finish_thirty_tests, make, medal_and_best, open_design,
+  own_names, run_trials, save_form, shown_and_saved, store_list, text_of,
 }
 
 with test_tabs
@@ -221,6 +221,23 @@ test "another tab stays on a renamed challenge, and moves to About thirty after 
   expect other.is_visible("Shake 0")
 }
 
+test "being moved off a challenge isn't a choice, but changing the design afterward is" {
+  set_time_limit(120s)
+  tab = open_tab("/")
+  make(tab, slow)
+  other = open_tab("/")
+  edit_to(tab, Draft { ..slow, first: "40", last: "50" })
+  third = open_tab("/")
+  expect design_of(third) == "AAAAAP-100" and chosen_name(third) == "Slow"
+
+  expect chosen_name(other) == "About thirty"
+  other.click("One die fewer")
+  fourth = open_tab("/")
+  expect design_of(fourth) == "AAAAAP-99" and chosen_name(fourth) == "About thirty"
+  tab.reload()
+  expect design_of(tab) == "AAAAAP-100" and chosen_name(tab) == "Slow"
+}
+
 test "a tab that leaves a challenge's old terms doesn't write over the editor's choice of the new" {
   tab = open_tab("/")
   make(tab, slow)
@@ -425,4 +442,25 @@ test "a name keeps its line breaks through an edit that leaves it alone, and thr
   expect saved_in(tab).own.map(it => it.name) == [name, name]
   edit_to(tab, slow)
   expect saved_in(tab).own.map(it => it.name) == [name, "Slow"]
+}
+
+test "a name loses its line breaks only by an edit that changes how it looks" {
+  set_time_limit(120s)
+  tab = open_tab("/?design=PPPPPP-1&first=1&last=1&share=70&name=a%0D%0Ab")
+  run_trials(tab)
+  for (label, text, sent) in [
+    ("% of trials", "60", "a%0D%0Ab"),
+    ("Name", " a b ", "a%0D%0Ab"),
+    ("Name", "a c", "a+c"),
+    ("Name", "a b", "a+b"),
+  ] {
+    tab.click("Edit this challenge")
+    tab.type(label, text)
+    tab.click("Save")
+    expect copy_by(tab, "Copy this challenge").ends_with("share=60&name={sent}")
+  }
+
+  tab.press_in("Restore test 1", "enter")
+  expect own_names(tab) == ["a b", "a b"]
+  expect copy_by(tab, "Copy this challenge").ends_with("share=70&name=a%0D%0Ab")
 }

@@ -2,7 +2,7 @@ import json
 import test_tabs { BrowserTab, becomes_true, css, open_tab, role, wait }
 import ./draft { Draft }
 import ./samples { egg_timer }
-import ./steps { faces_on, make, open_design, run_trials, text_of }
+import ./steps { chosen_name, design_of, faces_on, make, open_design, run_trials, text_of }
 
 with test_tabs
 
@@ -125,6 +125,29 @@ test "Restore abandons a run, even if it changes only the challenge" {
 // The numbers of the tests that are shown, from the top.
 fn numbers(tab: BrowserTab) -> List<Int> {
   tab.texts(css("td")).filter_map(cell => (try cell.strip_prefix("Test ")).to_int())
+}
+
+test "tests sort by their pan and their challenge's name, and a comparison outlasts a Restore" {
+  set_time_limit(120s)
+  tab = open_tab("/")
+  for link in [
+    "/?design=PPPPPP-9&first=1&last=1&share=100&name=Zed",
+    "/?design=BBBBBB-PPPPPP-100&challenge=clockwork",
+    "/?design=PPPPPP-20&challenge=about_thirty",
+  ] {
+    tab.visit(link)
+    run_trials(tab)
+  }
+
+  for (column, order) in [("Pan", [1, 3, 2]), ("Challenge", [3, 2, 1])] {
+    tab.click(role(:button, column))
+    expect numbers(tab) == order
+  }
+
+  tab.click("Compare with test 2")
+  tab.click("Restore test 1")
+  expect design_of(tab) == "PPPPPP-9" and chosen_name(tab) == "Zed"
+  expect text_of(tab, ".key-rival") == "Odds of test 2"
 }
 
 test "a test with an unknown challenge is skipped, and the others are shown and kept" {

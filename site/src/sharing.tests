@@ -1,4 +1,4 @@
-import test_tabs { open_tab }
+import test_tabs { css, open_tab }
 import ./draft { Draft }
 import ./samples { egg_timer }
 import ./steps {
@@ -100,6 +100,28 @@ test "one of the six can be sent without a design too" {
   expect chosen_name(friend) == "Restless"
     and own_names(friend) == []
     and friend.is_visible("100 dice")
+}
+
+test "listed terms are said to be so, except by Restore or a design's link to one of the six" {
+  set_time_limit(120s)
+  tab = open_tab("/")
+  said = "Those terms are already listed, as “Clockwork”."
+  for (link, is_said) in [
+    ("/?challenge=clockwork", true),
+    ("/?design=PPPPPP-8&first=29&last=31&share=74&name=Mine", true),
+    ("/?design=PPPPPP-9&challenge=clockwork", false),
+    ("/?design=PPPPPP-7&first=29&last=31&share=74&name=Clockwork", false),
+  ] {
+    tab.click("Restless")
+    tab.visit(link)
+    expect chosen_name(tab) == "Clockwork" and own_names(tab) == []
+    expect tab.is_visible(said) == is_said and tab.count(css(".toast")) == Int(is_said)
+  }
+
+  run_trials(tab)
+  tab.click("Restless")
+  tab.click("Restore test 1")
+  expect chosen_name(tab) == "Clockwork" and tab.count(css(".toast")) == 0
 }
 
 test "a link with any bad part adds no challenge, and changes nothing" {

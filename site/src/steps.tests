@@ -1,6 +1,7 @@
 // Steps that the page tests share.
 import json { Json }
 import test_tabs { BrowserTab, becomes_true, css, open_tab, wait }
+import url
 import ./challenge { Named }
 import ./draft { Draft }
 
@@ -54,6 +55,11 @@ pub fn is_in_view(tab: BrowserTab, target: Str, width: Int, height: Int) -> Bool
 pub fn copy_by(tab: BrowserTab, button: Str) -> Text {
   tab.click(button)
   "/?{(tab.copied() else "").cut('?').1 else ""}"
+}
+
+// The design that's showing, in the notation, as its link gives it.
+pub fn design_of(tab: BrowserTab) -> Text {
+  url.find_param(copy_by(tab, "Copy a link")[2..], "design") else panic("no design")
 }
 
 // Fills in every field of the open form, and presses Save.

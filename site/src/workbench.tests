@@ -1,6 +1,6 @@
 import random
 import test_tabs { BrowserTab, css, open_tab, wait }
-import ./steps { open_design, pan_count, run_trials }
+import ./steps { design_of, open_design, pan_count, run_trials }
 
 with test_tabs
 
@@ -91,6 +91,28 @@ test "after a die fewer and a die more there's nothing to undo, and the keys lea
   run_trials(tab)
   for keys in ["ctrl+z", "ctrl+shift+z"] { tab.press(keys) }
   expect tab.is_disabled("Undo") and tab.count(css(".score")) == 1
+}
+
+test "changes to the count that end where they began leave Redo as it was" {
+  tab = open_tab("/")
+  for button in ["Add a tray", "Undo", "One die fewer"] { tab.click(button) }
+  expect design_of(tab) == "AAAAAP-99" and tab.is_disabled("Redo")
+  tab.click("One die more")
+  expect tab.is_disabled("Undo")
+  tab.click("Redo")
+  expect design_of(tab) == "AAAAAP-BBBBBB-100"
+}
+
+test "an example is a step of its own, even if it changes only the count" {
+  tab = open_tab("/")
+  expect pans_after(tab, "One die fewer", 2) == [99, 98]
+  for button in ["Examples", "One tray retiring its sixes", "One die fewer"] { tab.click(button) }
+  for design in ["AAAAAP-100", "AAAAAP-98", "AAAAAP-100"] {
+    tab.click("Undo")
+    expect design_of(tab) == design
+  }
+
+  expect tab.is_disabled("Undo")
 }
 
 type Press = more | fewer | undo | redo
