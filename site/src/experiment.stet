@@ -115,7 +115,7 @@ fn advance_trials(milliseconds: F64) {
 
 fn finish(batch: Batch) {
   @phase = :finished
-  workbench.end_step()
+  workbench.note_verdict()
   logbook.record(batch)
   if batch.has_passed() { progress.mark_passed(batch.challenge) }
 }

@@ -1,5 +1,4 @@
 // The design that's being worked on, and every way to change it.
-import extra/undo { History }
 import widgets/toasts
 import ./challenge { Challenge, Named, the_six }
 import ./chutes { lay_chutes }
@@ -11,19 +10,13 @@ import ./listing
 import ./odds { Odds }
 import ./reach
 import ./saving
+import ./undoing { Event, Steps }
 import ./wording
 
 pub var design = saving.opening_design()
 var picked = saving.opening_challenge()
 pub var selected_tray: Size = 0
-var history = saving.opening_history()
-
-// How things stood before a step of Undo.
-data Start { design: Design, history: History<Design> }
-
-// This is kept while edits change only the quota, and have had no verdict. A slider makes dozens of
-// those, and Undo takes them back together.
-var tuned_from: Start? = none
+var steps = Steps(saving.opening_history())
 
 // The chosen challenge is always one that's listed, under its present name.
 pub live chosen = listing.roster.find(@picked) else the_six[0]
@@ -35,14 +28,14 @@ pub live odds = Odds(@design)
 pub live dead_ends = reach.dead_ends(@design)
 pub live can_add_tray = @design.trays.size < max_trays
 pub live can_remove_tray = @design.trays.size > 1
-pub live can_undo = @history.can_undo()
-pub live can_redo = @history.can_redo()
+pub live can_undo = @steps.can_undo()
+pub live can_redo = @steps.can_redo()
 
 // Whenever Undo or Redo can be pressed, it changes the design.
 tested claim not within_one_press().has(@design)
 
 fn within_one_press() -> List<Design> {
-  var back = copy @history, forth = copy @history, undone = @design, redone = @design
+  var back = copy @steps, forth = copy @steps, undone = @design, redone = @design
   var reached = List<Design>()
   if back.undo(edit undone) { reached.push(undone) }
   if forth.redo(edit redone) { reached.push(redone) }
@@ -107,15 +100,15 @@ pub fn remove_challenge() {
 
 pub fn select(tray: Size) { @selected_tray = tray }
 
-pub fn connect(tray: Size, face: Face, to: Place) { change(it => it.connect(tray, face, to)) }
+pub fn connect(tray: Size, face: Face, to: Place) {
+  change(:edited, it => it.connect(tray, face, to))
+}
 
-pub fn set_quota(quota: Quota) { change(it => it.set_quota(quota)) }
+pub fn set_quota(quota: Quota) { change(:edited, it => it.set_quota(quota)) }
 
 pub fn load(other: Design) {
   saving.set_aside(@design)
-  end_step()
-  change(it => it = other)
-  end_step()
+  change(:loaded, it => it = other)
 }
 
 // Brings a design together with its challenge. Undo takes back only the design.
@@ -126,44 +119,36 @@ pub fn open(other: Design, wanted: Challenge) {
 
 pub fn add_tray() {
   if not @can_add_tray { return }
-  change(it => it.add_tray())
+  change(:edited, it => it.add_tray())
   @selected_tray = @design.trays.size - 1
 }
 
 pub fn remove_selected_tray() {
   tray = @selected_tray
-  if @can_remove_tray { change(it => it.remove_tray(tray)) }
+  if @can_remove_tray { change(:edited, it => it.remove_tray(tray)) }
 }
 
-// Makes Undo stop at this design, whatever the next edit is.
-pub fn end_step() { @tuned_from = none }
+// Undo stops at a design that has had a verdict.
+pub fn note_verdict() { @steps.record(:verdict, @design, @design) }
 
 pub fn undo() {
-  if @history.undo(edit @design) { after_change() }
+  if @steps.undo(edit @design) { after_change() }
 }
 
 pub fn redo() {
-  if @history.redo(edit @design) { after_change() }
+  if @steps.redo(edit @design) { after_change() }
 }
 
-fn change(make_change: fn(edit Design)) {
+fn change(event: Event, make_change: fn(edit Design)) {
   var changed = @design
   make_change(edit changed)
+  @steps.record(event, @design, changed)
   if changed == @design { return }
-  is_quota_change = changed.trays == @design.trays
-  if not is_quota_change { end_step() }
-
-  // The step is recorded afresh at each of its edits, so there's none if it ends where it began.
-  start = @tuned_from.take() else Start { design: @design, history: @history }
-  @history = start.history
-  if changed != start.design { @history.record(start.design) }
   @design = changed
   after_change()
-  if is_quota_change { @tuned_from = start }
 }
 
 fn after_change() {
-  end_step()
   @selected_tray = min(@selected_tray, @design.trays.size - 1)
   saving.save(@design, @challenge)
   dragging.cancel()
