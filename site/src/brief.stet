@@ -3,6 +3,7 @@ import icons { Icon }
 import widgets/menus
 import widgets/tabs
 import ./challenge { Named, hint }
+import ./choice
 import ./listing
 import ./logbook
 import ./making { EditChallengeButton }
@@ -17,8 +18,8 @@ pub view ChallengeTabs() {
     class="challenges wide-only"
     aria-label="Challenges"
     items={listing.roster.all()}
-    selected={workbench.chosen}
-    on.select={workbench.choose(value.challenge)}
+    selected={choice.chosen}
+    on.select={choice.choose(value.challenge)}
   >
     view label(listed) { <Title named={listed}/> }
   </tabs.Tabs>
@@ -29,13 +30,10 @@ pub view ChallengePicker() {
   <menus.Select class="picker" popup_label="Challenges">
     view label() {
       <span class="sr-only">"Challenge: "</span>
-      <Title named={workbench.chosen}/>
+      <Title named={choice.chosen}/>
     }
     for listed in listing.roster.all() key listed.challenge {
-      <menus.Option
-        selected={listed == workbench.chosen}
-        on.click={workbench.choose(listed.challenge)}
-      >
+      <menus.Option selected={listed == choice.chosen} on.click={choice.choose(listed.challenge)}>
         <span class="option">
           <Title named={listed}/>
           if listed.challenge is :own(terms) {
@@ -55,14 +53,14 @@ view Title(named: Named) {
 }
 
 pub view Brief(...section) {
-  live target = workbench.challenge.terms().target
+  live target = choice.chosen.challenge.terms().target
 
   <section aria-label="The challenge" ...>
     <p class="goal">
       "Ring the bell on shake " <strong>"{@target.first} to {@target.last}"</strong> " in at least "
       <strong>"{@target.percent}%"</strong> " of trials."
     </p>
-    for condition in workbench.challenge.terms().conditions() key condition {
+    for condition in choice.chosen.challenge.terms().conditions() key condition {
       is_met = condition.is_met_by(workbench.design)
       <p class="condition" class.success={is_met} class.danger={not is_met}>
         <Icon name={if is_met { icons.circle_check } else { icons.circle_x }}/>
@@ -72,25 +70,25 @@ pub view Brief(...section) {
         {wording.rule(condition)}
       </p>
     }
-    if progress.best_of(workbench.challenge) is some(best) {
+    if progress.best_of(choice.chosen.challenge) is some(best) {
       <div class="best">
         <p>"Your best: " <strong>{wording.share_of_trials(best.on_time)}</strong></p>
-        <button class="small" on.click={logbook.restore(best.design, workbench.chosen)}>
+        <button class="small" on.click={logbook.restore(best.design, choice.chosen)}>
           "Restore your best"
         </button>
       </div>
     }
-    if hint(workbench.challenge) is some(advice) {
-      <details key={workbench.challenge}>
+    if hint(choice.chosen.challenge) is some(advice) {
+      <details key={choice.chosen.challenge}>
         <summary>"Hint"</summary>
         <p class="muted">{advice}</p>
       </details>
     }
     <div class="actions">
       <CopyChallengeButton/>
-      if workbench.challenge is :own(_) {
+      if choice.chosen.challenge is :own(_) {
         <EditChallengeButton/>
-        <button class="small ghost" on.click={workbench.remove_challenge()}>
+        <button class="small ghost" on.click={choice.remove_challenge()}>
           <Icon name={icons.trash_2}/>"Remove this challenge"
         </button>
       }

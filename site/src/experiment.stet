@@ -1,6 +1,7 @@
 // A test of the design: one run that's shown shake by shake, and then the quick trials.
 import random
 import ./batch { Batch }
+import ./choice
 import ./design { dice_count }
 import ./logbook
 import ./progress
@@ -26,14 +27,14 @@ var begun_batch: Batch? = none
 pub var phase = Phase.ready
 
 pub live scene = @shaken_scene else Scene(workbench.design, first_roll())
-pub live batch = Batch(workbench.challenge, workbench.design, begun: @begun_batch)
+pub live batch = Batch(choice.chosen.challenge, workbench.design, begun: @begun_batch)
 pub live poses = List.filled_by(dice_count, die => pose_of(die))
 
 // Changing the design or the challenge abandons the run and its trials.
 tested claim @scene.run.design == workbench.design
 
 tested claim if @begun_batch is some(begun) {
-  begun.design == workbench.design and begun.challenge == workbench.challenge
+  begun.design == workbench.design and begun.challenge == choice.chosen.challenge
 }
 
 // The verdict is up just when every trial is in.

@@ -1,5 +1,6 @@
 // The chart of how the pan fills, which explains the shape of the histogram.
 import ./chart { Chart, plot_left, x_at, x_of, y_of }
+import ./choice
 import ./experiment
 import ./extent { Extent, near_bell, whole_pan }
 import ./layout { Point }
@@ -26,7 +27,7 @@ pub view Filling() {
     <Chart
       id="filling"
       aria-label="Dice in the pan after each shake"
-      target={workbench.challenge.terms().target}
+      target={choice.chosen.challenge.terms().target}
       most={@shown.most}
       least={@shown.least}
     >
@@ -43,7 +44,7 @@ pub view Filling() {
       <li class="key-average">"Average"</li>
       <li class="key-band">"9 runs in 10"</li>
     </ul>
-    <p class="crossing">{wording.crossing(workbench.odds, workbench.challenge.terms())}</p>
+    <p class="crossing">{wording.crossing(workbench.odds, choice.chosen.challenge.terms())}</p>
   </section>
 }
 

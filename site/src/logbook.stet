@@ -4,6 +4,7 @@ import storage
 import extra/data_table { column }
 import ./batch { Batch }
 import ./challenge { Challenge, Name, Named }
+import ./choice
 import ./design { Design }
 import ./entry { Entry, entry_for, read_entries }
 import ./listing
@@ -56,7 +57,7 @@ task take_bests_from_rows {
 }
 
 pub fn record(batch: Batch) {
-  name = workbench.chosen.name
+  name = choice.chosen.name
 
   // These include the test that's pushed out, which this tab may not have heard of.
   tests = @entries.change(it => {

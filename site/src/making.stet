@@ -2,10 +2,10 @@
 import icons { Icon }
 import widgets/dialog
 import ./challenge { Named }
+import ./choice
 import ./draft { Draft, Field }
 import ./progress
 import ./wording
-import ./workbench
 
 // An edit holds on to the challenge that it began with, since another tab can move this one off it.
 type Purpose = adding | editing(Named)
@@ -19,7 +19,7 @@ pub view NewChallengeButton(...button) {
 }
 
 pub view EditChallengeButton() {
-  <button class="small ghost" on.click={@open_for = :editing(workbench.chosen)}>
+  <button class="small ghost" on.click={@open_for = :editing(choice.chosen)}>
     <Icon name={icons.pencil}/>"Edit this challenge"
   </button>
 }
@@ -34,7 +34,7 @@ pub view ChallengeDialog() {
 
 view Form(purpose: Purpose) {
   var draft = match purpose {
-    :adding => Draft("", workbench.challenge.terms())
+    :adding => Draft("", choice.chosen.challenge.terms())
     :editing(was) => Draft(wording.one_line(was.name), was.challenge.terms())
   }
 
@@ -53,11 +53,11 @@ view Form(purpose: Purpose) {
 
     named = @draft.checked() else return
     is_done = match purpose {
-      :adding => workbench.take_on(named)
+      :adding => choice.take_on(named)
       // The field shows line breaks as spaces, which mustn't count as a renaming.
       :editing(was) if named.name == wording.one_line(was.name) =>
-        workbench.correct_challenge(was, Named { ..named, name: was.name })
-      :editing(was) => workbench.correct_challenge(was, named)
+        choice.correct_challenge(was, Named { ..named, name: was.name })
+      :editing(was) => choice.correct_challenge(was, named)
     }
 
     if is_done { @open_for = none }

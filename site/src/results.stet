@@ -1,5 +1,6 @@
 // What the trials showed, and whether the design passed.
 import ./batch { Batch }
+import ./choice
 import ./experiment
 import ./histogram { Histogram }
 import ./logbook
@@ -71,7 +72,7 @@ view Verdict(batch: Batch) {
       }
     </strong>
     if batch.has_passed() and batch.challenge.next() is some(next) {
-      <button class="link" on.click={workbench.choose(next)}>"Next challenge"</button>
+      <button class="link" on.click={choice.choose(next)}>"Next challenge"</button>
     }
     <span class="spread">{wording.spread(batch.tally)}</span>
     <span class="long-run">

@@ -3,9 +3,11 @@ import json { Json, RawJson }
 import storage
 import extra/undo { History }
 import ./challenge { Challenge }
+import ./choice
 import ./design { Design }
 import ./notation
 import ./readable
+import ./workbench
 
 const max_set_aside = 100
 
@@ -51,29 +53,34 @@ pub fn opening_history() -> History<Design> {
   history
 }
 
-// This may write over its own last save. Another tab's, or an earlier visit's, is set aside.
-pub fn save(design: Design, challenge: Challenge) {
+// Saves the design and the challenge that are showing. This may write over the tab's last save, but
+// another tab's design, or an earlier visit's, is set aside.
+pub fn save() {
   @latest_design.read_again()
   if notation.parse(@latest_design.value) is some(latest) and @last_saved != latest {
     set_aside(latest)
   }
 
-  @latest_design.set(notation.write(design))
-  @latest_challenge.set(challenge)
-  save_own(design, challenge)
-  @last_saved = design
+  @latest_design.set(notation.write(workbench.design))
+  @latest_challenge.set(choice.chosen.challenge)
+  save_own()
+  @last_saved = workbench.design
+}
+
+// The pages that Back and Forward go between share one save, which belongs to the one that shows.
+// It also follows a move off a removed challenge, whose terms may come back.
+task keep_for_reload {
+  run while @own_design.found is some(text)
+    and (text != notation.write(workbench.design)
+      or @own_challenge.found != choice.chosen.challenge)
+
+  save_own()
 }
 
 // Saves for this tab's reload alone.
-pub fn save_own(design: Design, challenge: Challenge) {
-  @own_design.set(notation.write(design))
-  @own_challenge.set(challenge)
-}
-
-// Whether the tab has a save of its own, which isn't of this design and challenge.
-pub fn own_differs_from(design: Design, challenge: Challenge) -> Bool {
-  @own_design.found is some(text)
-    and (text != notation.write(design) or @own_challenge.found != challenge)
+fn save_own() {
+  @own_design.set(notation.write(workbench.design))
+  @own_challenge.set(choice.chosen.challenge)
 }
 
 pub fn set_aside(design: Design) {

@@ -5,6 +5,7 @@ import router
 import url
 import widgets/toasts
 import ./challenge { the_six }
+import ./choice
 import ./design { Design }
 import ./link { Sent, challenge_in, query_for }
 import ./notation
@@ -19,7 +20,7 @@ task open_link {
     match sent {
       :nothing => return
       :unknown | :refused => say_unreadable("challenge")
-      :challenge(named) => _ = workbench.take_on(named)
+      :challenge(named) => _ = choice.take_on(named)
     }
   }
 
@@ -33,7 +34,7 @@ fn open_with_design(text: Str, sent: Sent) {
     :nothing | :unknown => workbench.load(design)
     :refused => say_unreadable("challenge")
     :challenge(named) if the_six.has(named) => workbench.open(design, named.challenge)
-    :challenge(named) => if workbench.take_on(named) { workbench.load(design) }
+    :challenge(named) => if choice.take_on(named) { workbench.load(design) }
   }
 }
 
@@ -44,7 +45,7 @@ fn say_unreadable(part: Str) {
 action copy_link(design: Design?) {
   skip if running
 
-  link = "{window.location.origin}/?{query_for(workbench.chosen, design)}"
+  link = "{window.location.origin}/?{query_for(choice.chosen, design)}"
   subject = if design is none { "this challenge, without your design," } else { "this design" }
   if await Clipboard.write(link) {
     toasts.show("A link to {subject} has been copied.", kind: :success)

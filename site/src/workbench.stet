@@ -1,26 +1,19 @@
 // The design that's being worked on, and every way to change it.
-import widgets/toasts
-import ./challenge { Challenge, Named, the_six }
+import ./challenge { Challenge }
+import ./choice
 import ./chutes { lay_chutes }
 import ./design { Design, Face, Place, Quota, max_trays }
 import ./dragging
 import ./experiment
 import ./layout { Layout }
-import ./listing
 import ./odds { Odds }
 import ./reach
 import ./saving
 import ./undoing { Event, Steps }
-import ./wording
 
 pub var design = saving.opening_design()
-var picked = saving.opening_challenge()
 pub var selected_tray: Size = 0
 var steps = Steps(saving.opening_history())
-
-// The chosen challenge is always one that's listed, under its present name.
-pub live chosen = listing.roster.find(@picked) else the_six[0]
-pub live challenge = @chosen.challenge
 
 pub live layout = Layout(@design.trays.size)
 pub live chutes = lay_chutes(@design, @layout)
@@ -42,62 +35,6 @@ fn within_one_press() -> List<Design> {
   reached
 }
 
-// Another tab may remove the chosen challenge, now or before this one opened. Being moved isn't a
-// choice, so what new tabs open on is left as that tab saved it.
-task leave_removed_challenge {
-  run while @picked != @challenge
-
-  @picked = @challenge
-  experiment.reset()
-}
-
-// The pages that Back and Forward go between share one save, which belongs to the one that shows.
-// It also follows a move off a removed challenge, whose terms may come back.
-task keep_for_reload {
-  run while saving.own_differs_from(@design, @challenge)
-
-  saving.save_own(@design, @challenge)
-}
-
-pub fn choose(wanted: Challenge) {
-  if wanted == @picked { return }
-  @picked = wanted
-  saving.save(@design, @challenge)
-  experiment.reset()
-}
-
-// Chooses a challenge that was typed or sent, after listing it if it's new. Returns false, and
-// changes nothing, if there's no room for it.
-pub fn take_on(named: Named) -> Bool {
-  outcome = listing.add(named)
-  if outcome == :full { return false }
-  choose(named.challenge)
-  if outcome == :already_listed {
-    toasts.show("Those terms are already listed, as {wording.quoted(@chosen.name)}.")
-  }
-
-  true
-}
-
-// Saves an edit to an own challenge. Returns false, and changes nothing, if it's no longer listed.
-pub fn correct_challenge(was: Named, now: Named) -> Bool {
-  if now == was { return true }
-  match listing.correct(was, now) {
-    :not_listed => return false
-    :already_listed => return take_on(now)
-    // A new name alone abandons no test, but it's still a change of this tab's own.
-    :corrected if now.challenge == @picked => saving.save(@design, @challenge)
-    :corrected => choose(now.challenge)
-  }
-
-  true
-}
-
-pub fn remove_challenge() {
-  listing.remove(@challenge)
-  choose(:about_thirty)
-}
-
 pub fn select(tray: Size) { @selected_tray = tray }
 
 pub fn connect(tray: Size, face: Face, to: Place) {
@@ -113,7 +50,7 @@ pub fn load(other: Design) {
 
 // Brings a design together with its challenge. Undo takes back only the design.
 pub fn open(other: Design, wanted: Challenge) {
-  choose(wanted)
+  choice.choose(wanted)
   load(other)
 }
 
@@ -150,7 +87,7 @@ fn change(event: Event, make_change: fn(edit Design)) {
 
 fn after_change() {
   @selected_tray = min(@selected_tray, @design.trays.size - 1)
-  saving.save(@design, @challenge)
+  saving.save()
   dragging.cancel()
   experiment.reset()
 }

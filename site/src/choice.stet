@@ -1,0 +1,60 @@
+// The choice of challenge, and every way to change it.
+import widgets/toasts
+import ./challenge { Challenge, Named, the_six }
+import ./experiment
+import ./listing
+import ./saving
+import ./wording
+
+var last_chosen = saving.opening_challenge()
+
+// The chosen challenge is always one that's listed, under its present name.
+pub live chosen = listing.roster.find(@last_chosen) else the_six[0]
+
+// Another tab may remove the chosen challenge, now or before this one opened. Being moved isn't a
+// choice, so what new tabs open on is left as that tab saved it.
+task leave_removed_challenge {
+  run while @last_chosen != @chosen.challenge
+
+  @last_chosen = @chosen.challenge
+  experiment.reset()
+}
+
+pub fn choose(wanted: Challenge) {
+  if wanted == @last_chosen { return }
+  @last_chosen = wanted
+  saving.save()
+  experiment.reset()
+}
+
+// Chooses a challenge that was typed or sent, after listing it if it's new. Returns false, and
+// changes nothing, if there's no room for it.
+pub fn take_on(named: Named) -> Bool {
+  outcome = listing.add(named)
+  if outcome == :full { return false }
+  choose(named.challenge)
+  if outcome == :already_listed {
+    toasts.show("Those terms are already listed, as {wording.quoted(@chosen.name)}.")
+  }
+
+  true
+}
+
+// Saves an edit to an own challenge. Returns false, and changes nothing, if it's no longer listed.
+pub fn correct_challenge(was: Named, now: Named) -> Bool {
+  if now == was { return true }
+  match listing.correct(was, now) {
+    :not_listed => return false
+    :already_listed => return take_on(now)
+    // A new name alone abandons no test, but it's still a change that this tab has made.
+    :corrected if now.challenge == @last_chosen => saving.save()
+    :corrected => choose(now.challenge)
+  }
+
+  true
+}
+
+pub fn remove_challenge() {
+  listing.remove(@chosen.challenge)
+  choose(:about_thirty)
+}
