@@ -6,6 +6,9 @@ import ./listing
 import ./saving
 import ./wording
 
+// Where a challenge comes from, when it may not be listed yet.
+pub type Source = form | link | link_with_design | restore
+
 var last_chosen = saving.opening_challenge()
 
 // The chosen challenge is always one that's listed, under its present name.
@@ -27,17 +30,28 @@ pub fn choose(wanted: Challenge) {
   experiment.reset()
 }
 
-// Chooses a challenge that was typed or sent, after listing it if it's new. Returns false, and
-// changes nothing, if there's no room for it.
-pub fn take_on(named: Named) -> Bool {
+// Chooses the challenge, after listing it if it's new. Returns false, and changes nothing, if
+// there's no room for it.
+pub fn take_on(named: Named, source: Source) -> Bool {
   outcome = listing.add(named)
   if outcome == :full { return false }
   choose(named.challenge)
-  if outcome == :already_listed {
-    toasts.show("Those terms are already listed, as {wording.quoted(@chosen.name)}.")
-  }
-
+  if outcome == :already_listed and may_expect_new(named, source) { say_already_listed() }
   true
+}
+
+// Someone who types a challenge, or is sent one, is told if it isn't new. Nobody expects a new one
+// from Restore, or from a design's link that just says which of the six it was made for.
+fn may_expect_new(named: Named, source: Source) -> Bool {
+  match source {
+    :form | :link => true
+    :link_with_design => not the_six.has(named)
+    :restore => false
+  }
+}
+
+fn say_already_listed() {
+  toasts.show("Those terms are already listed, as {wording.quoted(@chosen.name)}.")
 }
 
 // Saves an edit to an own challenge. Returns false, and changes nothing, if it's no longer listed.
@@ -45,7 +59,10 @@ pub fn correct_challenge(was: Named, now: Named) -> Bool {
   if now == was { return true }
   match listing.correct(was, now) {
     :not_listed => return false
-    :already_listed => return take_on(now)
+    :already_listed => {
+      choose(now.challenge)
+      say_already_listed()
+    }
     // A new name alone abandons no test, but it's still a change that this tab has made.
     :corrected if now.challenge == @last_chosen => saving.save()
     :corrected => choose(now.challenge)

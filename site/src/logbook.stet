@@ -7,7 +7,6 @@ import ./challenge { Challenge, Name, Named }
 import ./choice
 import ./design { Design }
 import ./entry { Entry, entry_for, read_entries }
-import ./listing
 import ./notation
 import ./odds { Odds }
 import ./progress
@@ -106,8 +105,8 @@ fn toggle_comparison(row: Row) {
 
 // The design is a saved test's, so it has been read before. Its challenge may have been removed.
 pub fn restore(design: Str, named: Named) {
-  if listing.add(named) == :full { return }
-  workbench.open(notation.literal(design), named.challenge)
+  if not choice.take_on(named, :restore) { return }
+  workbench.load(notation.literal(design))
   Window.scroll_into_view("board")
 }
 

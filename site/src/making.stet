@@ -53,7 +53,7 @@ view Form(purpose: Purpose) {
 
     named = @draft.checked() else return
     is_done = match purpose {
-      :adding => choice.take_on(named)
+      :adding => choice.take_on(named, :form)
       // The field shows line breaks as spaces, which mustn't count as a renaming.
       :editing(was) if named.name == wording.one_line(was.name) =>
         choice.correct_challenge(was, Named { ..named, name: was.name })

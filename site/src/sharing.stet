@@ -4,7 +4,6 @@ import icons { Icon }
 import router
 import url
 import widgets/toasts
-import ./challenge { the_six }
 import ./choice
 import ./design { Design }
 import ./link { Sent, challenge_in, query_for }
@@ -20,7 +19,7 @@ task open_link {
     match sent {
       :nothing => return
       :unknown | :refused => say_unreadable("challenge")
-      :challenge(named) => _ = choice.take_on(named)
+      :challenge(named) => _ = choice.take_on(named, :link)
     }
   }
 
@@ -33,8 +32,7 @@ fn open_with_design(text: Str, sent: Sent) {
   match sent {
     :nothing | :unknown => workbench.load(design)
     :refused => say_unreadable("challenge")
-    :challenge(named) if the_six.has(named) => workbench.open(design, named.challenge)
-    :challenge(named) => if choice.take_on(named) { workbench.load(design) }
+    :challenge(named) => if choice.take_on(named, :link_with_design) { workbench.load(design) }
   }
 }
 

@@ -1,6 +1,4 @@
 // The design that's being worked on, and every way to change it.
-import ./challenge { Challenge }
-import ./choice
 import ./chutes { lay_chutes }
 import ./design { Design, Face, Place, Quota, max_trays }
 import ./dragging
@@ -46,12 +44,6 @@ pub fn set_quota(quota: Quota) { change(:edited, it => it.set_quota(quota)) }
 pub fn load(other: Design) {
   saving.set_aside(@design)
   change(:loaded, it => it = other)
-}
-
-// Brings a design together with its challenge. Undo takes back only the design.
-pub fn open(other: Design, wanted: Challenge) {
-  choice.choose(wanted)
-  load(other)
 }
 
 pub fn add_tray() {
