@@ -33,10 +33,10 @@ pub fn choose(wanted: Challenge) {
 // Chooses the challenge, after listing it if it's new. Returns false, and changes nothing, if
 // there's no room for it.
 pub fn take_on(named: Named, source: Source) -> Bool {
-  outcome = listing.add(named)
-  if outcome == :full { return false }
+  refusal = listing.add(named)
+  if refusal == :full { return false }
   choose(named.challenge)
-  if outcome == :already_listed and may_expect_new(named, source) { say_already_listed() }
+  if refusal == :already_listed and may_expect_new(named, source) { say_already_listed() }
   true
 }
 
@@ -57,17 +57,13 @@ fn say_already_listed() {
 // Saves an edit to an own challenge. Returns false, and changes nothing, if it's no longer listed.
 pub fn correct_challenge(was: Named, now: Named) -> Bool {
   if now == was { return true }
-  match listing.correct(was, now) {
-    :not_listed => return false
-    :already_listed => {
-      choose(now.challenge)
-      say_already_listed()
-    }
-    // A new name alone abandons no test, but it's still a change that this tab has made.
-    :corrected if now.challenge == @last_chosen => saving.save()
-    :corrected => choose(now.challenge)
-  }
+  refusal = listing.correct(was, now)
+  if refusal == :not_listed { return false }
 
+  // A new name alone abandons no test, but it's still a change that this tab has made.
+  if refusal is none and now.challenge == @last_chosen { saving.save() }
+  choose(now.challenge)
+  if refusal == :already_listed { say_already_listed() }
   true
 }
 

@@ -5,7 +5,7 @@ import storage
 import widgets/toasts
 import ./challenge { Challenge, Named }
 import ./readable
-import ./roster { Correction, Outcome, Roster }
+import ./roster { Refusal, Roster }
 import ./wording { quoted }
 
 // `changes` has the id of each change that went into the list. That's how a tab tells a challenge
@@ -18,7 +18,7 @@ data RawSaved is Json { own: List<RawJson> = [], changes: List<RawJson> = [] }
 type Change = add(Named) | correct(was: Named, now: Named) | remove(Challenge)
 
 live saved =
-  storage.slot("challenges", Saved {}, from_text: read_saved, on.outside_change: save_changes())
+  storage.slot("challenges", Saved {}, from_text: read_saved, on.outside_change: put_back_changes())
 
 // Storage has no lock, so another tab's save can cross with this one's and write over it. These are
 // what this tab then puts back, each with its id.
@@ -36,68 +36,73 @@ fn read_saved(text: Str) -> Saved? {
 // A save may hold anything, so its entries go through the list's rules.
 fn Saved.roster(self) -> Roster {
   var listed = Roster()
-  for named in @own { _ = listed.add(named) }
+  for named in @own {
+    listed.add(named) catch _ { continue }
+  }
+
   listed
 }
 
-pub fn add(named: Named) -> Outcome {
+// If one of these two is refused, it returns why. It also tells the person, unless the terms are
+// just `:already_listed`, which the caller deals with by choosing them.
+pub fn add(named: Named) -> Refusal? { make_change(:add(named)) }
+
+pub fn correct(was: Named, now: Named) -> Refusal? { make_change(:correct(was, now)) }
+
+pub fn remove(challenge: Challenge) { _ = make_change(:remove(challenge)) }
+
+fn make_change(change: Change) -> Refusal? {
+  // This tab may not have heard of the latest save, which may have written over its earlier
+  // changes. The new change has to be judged against a list that has both.
   @saved.read_again()
-  save_changes()
-  outcome = @roster.outcome_for(named.challenge)
-  if outcome == :added { make_change(:add(named)) }
-  if outcome == :full { complain(no_room(named)) }
-  outcome
+  put_back_changes()
+
+  id = page.uuid()
+  @saved.change(it => it.apply(id, change)) catch refusal {
+    if refusal != :already_listed { complain(change, refusal) }
+    return refusal
+  }
+
+  @own_changes.push((id, change))
+  none
 }
 
-pub fn correct(was: Named, now: Named) -> Correction {
-  @saved.read_again()
-  save_changes()
-  correction = @roster.correction_for(was.challenge, now.challenge)
-  if correction == :corrected { make_change(:correct(was, now)) }
-  if correction == :not_listed { complain(no_longer_listed(was)) }
-  correction
-}
-
-pub fn remove(challenge: Challenge) { make_change(:remove(challenge)) }
-
-fn make_change(change: Change) {
-  @own_changes.push((page.uuid(), change))
-  @saved.read_again()
-  save_changes()
-}
-
-fn save_changes() {
+fn put_back_changes() {
   for (id, change) in @own_changes {
     if @saved.value.changes.has(id) { continue }
-    if @saved.change(it => it.apply(id, change)) is some(complaint) { complain(complaint) }
+    @saved.change(it => it.apply(id, change)) catch refusal {
+      complain(change, refusal)
+
+      // Its id is saved all the same, so that it isn't tried again.
+      @saved.change(it => it.changes.push(id))
+    }
   }
 }
 
-// Returns what to say if the change can no longer be made.
-fn Saved.apply(edit self, id: Str, change: Change) -> Text? {
+// Fails with a Refusal, and changes nothing, if the list's rules don't allow the change.
+fn Saved.apply(edit self, id: Str, change: Change) {
   var listed = @roster()
-  @changes.push(id)
   match change {
-    :add(named) => if listed.add(named) == :full { return no_room(named) }
-    :correct(was, now) => match listed.correct(was.challenge, now) {
-      :corrected => {}
-      :already_listed =>
-        return "Another tab has just listed those terms, so {quoted(was.name)} wasn't changed."
-      :not_listed => return no_longer_listed(was)
-    }
+    :add(named) => listed.add(named)
+    :correct(was, now) => listed.correct(was.challenge, now)
     :remove(challenge) => listed.remove(challenge)
   }
 
   @own = listed.own
-  none
+  @changes.push(id)
 }
 
-fn no_room(named: Named) -> Text {
-  "There's no room for {quoted(named.name)}. Remove one of your twelve challenges first."
-}
+fn complain(change: Change, refusal: Refusal) {
+  complaint = match (change, refusal) {
+    (:add(named), :full) =>
+      "There's no room for {quoted(named.name)}. Remove one of your twelve challenges first."
+    (:correct(was, _), :not_listed) =>
+      "Another tab has removed {quoted(was.name)} or changed its terms, so your edit wasn't saved."
+    (:correct(was, _), :already_listed) =>
+      "Another tab has just listed those terms, so {quoted(was.name)} wasn't changed."
+    // Nothing is lost if another tab has added the same terms.
+    else => return
+  }
 
-fn no_longer_listed(named: Named) -> Text {
-  "Another tab has removed {quoted(named.name)} or changed its terms, so your edit wasn't saved."
+  toasts.show(complaint, kind: :error)
 }
-
-fn complain(complaint: Str) { toasts.show(complaint, kind: :error) }

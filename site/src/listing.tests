@@ -146,7 +146,7 @@ fn saved_in(tab: BrowserTab) -> Saved {
 
 // Another tab read the list just before this one's last save, and writes its own change just after.
 fn cross(tab: BrowserTab, take stale: Saved, change: Change) {
-  _ = stale.apply("other {stale.changes.size}", change)
+  stale.apply("other {stale.changes.size}", change)
   tab.store(:local, "challenges", json.encode(stale))
 }
 
@@ -180,11 +180,21 @@ test "when two tabs add a twelfth at once, the one that loses says so" {
   expect own_names(tab).size == 11
 }
 
+test "when two tabs add the same terms at once, they're listed once and nobody is told" {
+  tab = open_tab("/")
+  make(tab, egg_timer)
+  cross(tab, Saved {}, :add(named(Draft { ..egg_timer, name: "Soft egg" })))
+  expect own_names(tab) == ["Soft egg"] and chosen_name(tab) == "Soft egg"
+  expect tab.count(css(".toast")) == 0
+  tab.click("Remove this challenge")
+  expect own_names(tab) == []
+}
+
 test "a tab that slept through a removal doesn't bring that challenge back" {
   tab = open_tab("/")
   make(tab, egg_timer)
   var later = saved_in(tab)
-  _ = later.apply("other", :remove(named(egg_timer).challenge))
+  later.apply("other", :remove(named(egg_timer).challenge))
   tab.store(:local, "challenges", json.encode(later), is_heard: false)
   make(tab, timer(1))
   expect own_names(tab) == ["Timer 1"] and chosen_name(tab) == "Timer 1"
@@ -242,7 +252,7 @@ test "a tab that leaves a challenge's old terms doesn't write over the editor's 
   tab = open_tab("/")
   make(tab, slow)
   var edited = saved_in(tab)
-  _ = edited.apply("other", :correct(named(slow), named(egg_timer)))
+  edited.apply("other", :correct(named(slow), named(egg_timer)))
 
   // The other tab has saved both of these, and this one hears of the list first.
   tab.store(:local, "challenge", json.encode(named(egg_timer).challenge), is_heard: false)
@@ -268,7 +278,7 @@ test "a tab that only hears of a change to the list saves nothing that other tab
     others = tab.stored_keys(:local).filter(key => key != "challenges")
     before = others.map(key => tab.stored(:local, key))
     var changed = copy listed
-    _ = changed.apply("other", change)
+    changed.apply("other", change)
     tab.store(:local, "challenges", json.encode(changed))
     expect own_names(tab) == changed.own.map(it => it.name) and saved_in(tab) == changed
     expect tab.stored_keys(:local).size == others.size + 1

@@ -13,8 +13,9 @@ pub type Roster { pub readonly own: List<Named> = [] }
     every earlier in 0..later { @own[earlier].challenge.terms() != listed.challenge.terms() }
   }
 
-pub type Outcome = added | already_listed | full
-pub type Correction = corrected | already_listed | not_listed
+// Why the list can't be changed: another challenge has those terms, there's no room for a new one,
+// or the one to correct isn't among someone's own.
+pub type Refusal = already_listed | full | not_listed
 
 pub fn Roster.new() -> Roster { Roster {} }
 
@@ -32,42 +33,32 @@ pub fn Roster.find(self, challenge: Challenge) -> Named? {
   @all().first_where(listed => listed.challenge == challenge)
 }
 
-// What adding this challenge would come to.
-pub fn Roster.outcome_for(self, challenge: Challenge) -> Outcome {
-  if @find(challenge) is not none { return :already_listed }
-  if @own.size == max_own { :full } else { :added }
-}
-
-pub fn Roster.add(edit self, named: Named) -> Outcome {
+pub fn Roster.add(edit self, named: Named) {
   spec is_new = not (old self).has_terms_of(named.challenge)
-  claim (result == :added) == (is_new and old @own.size < 12)
-  claim (result == :full) == (is_new and old @own.size == 12)
+  claim succeeds == (is_new and old @own.size < 12)
+  claim (fails :full) == (is_new and old @own.size == 12)
+  claim (fails :already_listed) == not is_new
 
   // It goes after the others, and none of them is renamed, moved or dropped.
-  claim if result == :added { @own == old @own + [named] } else { identical(self, old self) }
+  claim if succeeds { @own == old @own + [named] } else { identical(self, old self) }
 
-  outcome = @outcome_for(named.challenge)
-  if outcome == :added { @own.push(named) }
-  outcome
+  if @find(named.challenge) is not none { fail Refusal.already_listed }
+  if @own.size == max_own { fail Refusal.full }
+  @own.push(named)
 }
 
-// What correcting an own challenge would come to.
-pub fn Roster.correction_for(self, was: Challenge, now: Challenge) -> Correction {
-  if not @own.any(listed => listed.challenge == was) { return :not_listed }
-  if now != was and @find(now) is not none { :already_listed } else { :corrected }
-}
-
-pub fn Roster.correct(edit self, was: Challenge, now: Named) -> Correction {
+pub fn Roster.correct(edit self, was: Challenge, now: Named) {
   spec is_own = any listed in old @own { listed.challenge.terms() == was.terms() }
   spec is_taken = now.challenge.terms() != was.terms() and (old self).has_terms_of(now.challenge)
-  claim (result == :corrected) == (is_own and not is_taken)
-  claim (result == :already_listed) == (is_own and is_taken)
-  claim if result != :corrected { identical(self, old self) }
+  claim succeeds == (is_own and not is_taken)
+  claim (fails :already_listed) == (is_own and is_taken)
+  claim (fails :not_listed) == not is_own
+  claim if fails { identical(self, old self) }
 
   // It's corrected where it stands.
   claim @own.size == old @own.size
   claim every place, listed in old @own {
-    if result == :corrected and listed.challenge == was { @own[place] == now }
+    if succeeds and listed.challenge == was { @own[place] == now }
   }
 
   // Whatever comes of it, no other challenge is renamed, given new terms, moved or dropped.
@@ -75,12 +66,9 @@ pub fn Roster.correct(edit self, was: Challenge, now: Named) -> Correction {
     if listed.challenge.terms() != was.terms() { @own[place] == listed }
   }
 
-  correction = @correction_for(was, now.challenge)
-  if correction == :corrected {
-    @own = @own.map(listed => if listed.challenge == was { now } else { listed })
-  }
-
-  correction
+  if not @own.any(listed => listed.challenge == was) { fail Refusal.not_listed }
+  if now.challenge != was and @find(now.challenge) is not none { fail Refusal.already_listed }
+  @own = @own.map(listed => if listed.challenge == was { now } else { listed })
 }
 
 pub fn Roster.remove(edit self, challenge: Challenge) {
