@@ -27,10 +27,10 @@ var own_changes = List<(Text, Change)>()
 pub live roster = @saved.value.roster()
 
 fn read_saved(text: Str) -> Saved? {
-  json.decode_saved<Saved>(text) catch _ {
-    raw = try json.try_decode<RawSaved>(text)
-    Saved { own: readable.entries<Named>(raw.own), changes: readable.entries<Text>(raw.changes) }
-  }
+  readable.value<Saved, RawSaved>(text, raw => Saved {
+    own: readable.entries<Named>(raw.own),
+    changes: readable.entries<Text>(raw.changes),
+  })
 }
 
 // A save may hold anything, so its entries go through the list's rules.

@@ -30,11 +30,11 @@ live earlier = storage.slot("earlier", Earlier {}, from_text: read_earlier)
 var last_saved: Design? = none
 
 fn read_earlier(text: Str) -> Earlier? {
-  designs = json.decode_saved<Earlier>(text).designs catch _ {
-    readable.entries<Text>((try json.try_decode<RawEarlier>(text)).designs)
-  }
+  saved = try readable.value<Earlier, RawEarlier>(text, raw => Earlier {
+    designs: readable.entries<Text>(raw.designs),
+  })
 
-  Earlier { designs: designs.filter(design => notation.parse(design) is not none) }
+  Earlier { designs: saved.designs.filter(design => notation.parse(design) is not none) }
 }
 
 pub fn opening_design() -> Design {
@@ -45,6 +45,8 @@ pub fn opening_challenge() -> Challenge { @own_challenge.found else @latest_chal
 
 // Undo reaches back past the start of a visit, through the designs that were set aside.
 pub fn opening_history() -> History<Design> {
+  // Each press of Undo has to change the design. So this skips the one that's showing, and any that
+  // a save lists twice, as "PPPPPP-2" and "PPPPPP-02" would.
   var history = History<Design>.new()
   for design in Set.of(@earlier.value.designs.filter_map(text => notation.parse(text))) {
     if design != opening_design() { history.record(design) }
