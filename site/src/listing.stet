@@ -8,8 +8,8 @@ import ./readable
 import ./roster { Refusal, Roster }
 import ./wording { quoted }
 
-// `changes` has the id of each change that went into the list. That's how a tab tells a challenge
-// that was removed on purpose from one that was written over.
+// `own` has someone's own challenges, and `changes` the id of each change that has been dealt with.
+// That's how a tab tells a challenge that was removed on purpose from one that was written over.
 data Saved is Json { own: List<Named> = [], changes: List<Text> = [] }
 
 // The same, before its entries have been read.
@@ -22,7 +22,7 @@ live saved =
 
 // Storage has no lock, so another tab's save can cross with this one's and write over it. These are
 // what this tab then puts back, each with its id.
-var own_changes = List<(Text, Change)>()
+var tab_changes = List<(Text, Change)>()
 
 pub live roster = @saved.value.roster()
 
@@ -63,12 +63,12 @@ fn make_change(change: Change) -> Refusal? {
     return refusal
   }
 
-  @own_changes.push((id, change))
+  @tab_changes.push((id, change))
   none
 }
 
 fn put_back_changes() {
-  for (id, change) in @own_changes {
+  for (id, change) in @tab_changes {
     if @saved.value.changes.has(id) { continue }
     @saved.change(it => it.apply(id, change)) catch refusal {
       complain(change, refusal)

@@ -61,7 +61,7 @@ test "every tab that had a removed challenge moves to About thirty, and abandons
     == ["About thirty", "About thirty", "Clockwork"]
   expect own_names(maker) == [] and maker.count(css(".bar, .medal, .chutes")) == 0
 
-  // Being moved isn't a change of the tab's own, so its design doesn't become the latest.
+  // Being moved isn't a change that the tab made, so its design doesn't become the latest.
   expect maker.is_visible("97 dice") and maker.stored(:local, "design") == `"AAAAAB-BBBBBP-96"`
 
   make(remover, egg_timer)

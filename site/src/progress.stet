@@ -17,21 +17,21 @@ live bests =
 
 // Storage has no lock, so another tab's save can cross with this one's and write over it. These are
 // what this tab then puts back.
-var own_medals = List<Challenge>()
-var own_bests = List<Entry>()
+var tab_medals = List<Challenge>()
+var tab_bests = List<Entry>()
 
 pub live is_complete = the_six.all(it => has_passed(it.challenge))
 
 pub fn has_passed(challenge: Challenge) -> Bool { @passed.value.has(challenge) }
 
 pub fn mark_passed(challenge: Challenge) {
-  add_medal(edit @own_medals, challenge)
+  add_medal(edit @tab_medals, challenge)
   @passed.read_again()
   save_medals()
 }
 
 fn save_medals() {
-  for earned in @own_medals.filter(challenge => not has_passed(challenge)) {
+  for earned in @tab_medals.filter(challenge => not has_passed(challenge)) {
     @passed.change(it => add_medal(edit it, earned))
   }
 }
@@ -48,14 +48,14 @@ fn add_medal(edit medals: List<Challenge>, earned: Challenge) {
 pub fn best_of(challenge: Challenge) -> Entry? { best_in(@bests.value, challenge) }
 
 pub fn keep_bests(tests: [Entry]) {
-  @own_bests = bests_after(@own_bests, tests)
+  @tab_bests = bests_after(@tab_bests, tests)
   @bests.read_again()
   save_bests()
 }
 
 fn save_bests() {
-  own = @own_bests
-  if bests_after(@bests.value, own) != @bests.value {
-    @bests.change(it => it = bests_after(it, own))
+  earned = @tab_bests
+  if bests_after(@bests.value, earned) != @bests.value {
+    @bests.change(it => it = bests_after(it, earned))
   }
 }

@@ -115,17 +115,17 @@ test "whatever is written over a tab's pass, the higher score and every medal en
   set_time_limit(120s)
   tab = open_design("AAAAAB-BBBBBP-97")
   run_trials(tab)
-  own = json.decode<List<Entry>>(tab.stored(:local, "bests") else "")[0]
+  earned = json.decode<List<Entry>>(tab.stored(:local, "bests") else "")[0]
   tab.store(:local, "logbook", "[]")
   for challenge in the_six.map(it => it.challenge) {
-    for on_time in [own.on_time - 1, own.on_time + 1] {
-      other = Entry { ..own, challenge, on_time }
+    for on_time in [earned.on_time - 1, earned.on_time + 1] {
+      other = Entry { ..earned, challenge, on_time }
       tab.store(:local, "bests", json.encode<List<Entry>>([other]))
       tab.store(:local, "passed", json.encode<List<Challenge>>([challenge]))
       kept = json.decode<List<Entry>>(tab.stored(:local, "bests") else "")
       medals = json.decode<List<Challenge>>(tab.stored(:local, "passed") else "")
-      expect kept.has(own) == (challenge != :about_thirty or own.on_time > on_time)
-      expect kept.has(other) == (challenge != :about_thirty or on_time > own.on_time)
+      expect kept.has(earned) == (challenge != :about_thirty or earned.on_time > on_time)
+      expect kept.has(other) == (challenge != :about_thirty or on_time > earned.on_time)
       expect medals.has(:about_thirty) and medals.has(challenge)
     }
   }

@@ -11,11 +11,12 @@ import ./workbench
 
 const max_set_aside = 100
 
-// A new tab starts from the latest save of any tab, and a reloaded one from its own.
+// A new tab starts from the latest save of any tab, and a reloaded one from that tab's. The keys
+// that say "own" are older than own challenges, and have nothing to do with them.
 live latest_design = storage.slot<Text>("design", "")
 live latest_challenge = storage.slot("challenge", Challenge.about_thirty)
-live own_design = storage.slot<Text>("own-design", "", area: :session)
-live own_challenge = storage.slot("own-challenge", Challenge.about_thirty, area: :session)
+live tab_design = storage.slot<Text>("own-design", "", area: :session)
+live tab_challenge = storage.slot("own-challenge", Challenge.about_thirty, area: :session)
 
 // Designs that others have taken the place of, in the notation, with the oldest first.
 data Earlier { designs: List<Text> = [] }
@@ -38,10 +39,10 @@ fn read_earlier(text: Str) -> Earlier? {
 }
 
 pub fn opening_design() -> Design {
-  notation.parse(@own_design.found else @latest_design.value) else Design()
+  notation.parse(@tab_design.found else @latest_design.value) else Design()
 }
 
-pub fn opening_challenge() -> Challenge { @own_challenge.found else @latest_challenge.value }
+pub fn opening_challenge() -> Challenge { @tab_challenge.found else @latest_challenge.value }
 
 // Undo reaches back past the start of a visit, through the designs that were set aside.
 pub fn opening_history() -> History<Design> {
@@ -65,24 +66,24 @@ pub fn save() {
 
   @latest_design.set(notation.write(workbench.design))
   @latest_challenge.set(choice.chosen.challenge)
-  save_own()
+  save_for_tab()
   @last_saved = workbench.design
 }
 
 // The pages that Back and Forward go between share one save, which belongs to the one that shows.
 // It also follows a move off a removed challenge, whose terms may come back.
 task keep_for_reload {
-  run while @own_design.found is some(text)
+  run while @tab_design.found is some(text)
     and (text != notation.write(workbench.design)
-      or @own_challenge.found != choice.chosen.challenge)
+      or @tab_challenge.found != choice.chosen.challenge)
 
-  save_own()
+  save_for_tab()
 }
 
 // Saves for this tab's reload alone.
-fn save_own() {
-  @own_design.set(notation.write(workbench.design))
-  @own_challenge.set(choice.chosen.challenge)
+fn save_for_tab() {
+  @tab_design.set(notation.write(workbench.design))
+  @tab_challenge.set(choice.chosen.challenge)
 }
 
 pub fn set_aside(design: Design) {

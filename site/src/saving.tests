@@ -14,7 +14,7 @@ test "a design that a link replaced can be brought back after a reload" {
   expect tab.is_visible("7 dice")
 }
 
-test "a reload keeps a tab's own design and challenge, whatever another tab has saved" {
+test "a reload keeps a tab's design and challenge, whatever another tab has saved" {
   (tab, other) = (open_design("AAAAAP-7"), open_tab("/"))
   tab.click("One die more")
   other.click("One die fewer")

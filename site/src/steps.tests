@@ -112,8 +112,8 @@ pub fn medal_and_best(tab: BrowserTab) -> (Bool, Bool) {
 
 pub fn shown_and_saved(tab: BrowserTab) -> (Text, List<(Text, Text?)>) {
   shared = tab.stored_keys(:local).map(key => (key, tab.stored(:local, key)))
-  own = tab.stored_keys(:session).map(key => (key, tab.stored(:session, key)))
-  (text_of(tab, ".challenges, .bench"), shared + own)
+  per_tab = tab.stored_keys(:session).map(key => (key, tab.stored(:session, key)))
+  (text_of(tab, ".challenges, .bench"), shared + per_tab)
 }
 
 pub fn finish_thirty_tests(tab: BrowserTab) {
