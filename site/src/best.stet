@@ -1,15 +1,15 @@
 // Each challenge's best pass. The lists of tests here have the newest first, as the logbook does.
 import ./challenge { Challenge }
-import ./entry { Entry }
+import ./entry { Test }
 
-pub fn best_in(tests: [Entry], challenge: Challenge) -> Entry? {
+pub fn best_in(tests: [Test], challenge: Challenge) -> Test? {
   // It's a test that passed this very challenge, and there's one whenever any did.
   claim if result is some(best) {
-    tests.has(best) and best.is_passed and best.challenge == challenge
+    tests.has(best) and best.is_passed and best.named.challenge == challenge
   }
 
   claim every other in tests {
-    if other.is_passed and other.challenge == challenge {
+    if other.is_passed and other.named.challenge == challenge {
       result is some(best) and best.on_time >= other.on_time
     }
   }
@@ -18,25 +18,25 @@ pub fn best_in(tests: [Entry], challenge: Challenge) -> Entry? {
   claim if result is some(best) {
     any place, found in tests {
       found == best and every older in place + 1..tests.size {
-        if tests[older].is_passed and tests[older].challenge == challenge {
+        if tests[older].is_passed and tests[older].named.challenge == challenge {
           tests[older].on_time < best.on_time
         }
       }
     }
   }
 
-  var leader: Entry? = none
-  for entry in tests {
-    if not entry.is_passed or entry.challenge != challenge { continue }
-    if leader is some(newer) and newer.on_time > entry.on_time { continue }
-    leader = entry
+  var leader: Test? = none
+  for test in tests {
+    if not test.is_passed or test.named.challenge != challenge { continue }
+    if leader is some(newer) and newer.on_time > test.on_time { continue }
+    leader = test
   }
 
   leader
 }
 
 // The bests to keep, once these later tests have been counted too.
-pub fn bests_after(bests: [Entry], tests: [Entry]) -> List<Entry> {
+pub fn bests_after(bests: [Test], tests: [Test]) -> List<Test> {
   claim every challenge: Challenge {
     best_in(result, challenge) == best_in(tests + bests, challenge)
   }
@@ -55,12 +55,12 @@ pub fn bests_after(bests: [Entry], tests: [Entry]) -> List<Entry> {
 
 // Each comes once, where it first appears. So bests keep their order, and two tabs that know the
 // same ones have nothing to save over each other.
-fn challenges_in(tests: [Entry]) -> List<Challenge> {
-  claim every entry in tests { result.has(entry.challenge) }
+fn challenges_in(tests: [Test]) -> List<Challenge> {
+  claim every test in tests { result.has(test.named.challenge) }
 
   var found = List<Challenge>()
-  for entry in tests {
-    if not found.has(entry.challenge) { found.push(entry.challenge) }
+  for test in tests {
+    if not found.has(test.named.challenge) { found.push(test.named.challenge) }
   }
 
   found

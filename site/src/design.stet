@@ -1,5 +1,6 @@
 // A design is a machine on paper: its trays, where each face goes from each of them, and how many
 // dice the bell's pan must collect.
+import fields
 
 pub const dice_count = 100
 pub const max_trays = 8
@@ -21,6 +22,9 @@ pub type Design { pub readonly trays: List<Exits>, pub readonly quota: Quota }
   claim every exits in @trays {
     every exit in exits { exit.is_within(@trays.size) }
   }
+
+// The logbook's table sorts by the quota.
+pub Design is fields.Fields
 
 // Whether a machine with this many trays has the place.
 pub fn Place.is_within(self, tray_count: Int) -> Bool {

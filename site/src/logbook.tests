@@ -1,6 +1,7 @@
 import json
 import test_tabs { BrowserTab, becomes_true, css, open_tab, role, wait }
 import ./draft { Draft }
+import ./entry { Entry }
 import ./samples { egg_timer }
 import ./steps { chosen_name, design_of, faces_on, make, open_design, run_trials, text_of }
 

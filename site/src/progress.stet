@@ -2,7 +2,7 @@
 import storage
 import ./best { best_in, bests_after }
 import ./challenge { Challenge, the_six }
-import ./entry { Entry, read_entries }
+import ./entry { Test, read_tests }
 import ./readable
 
 live passed = storage.slot<List<Challenge>>(
@@ -13,12 +13,12 @@ live passed = storage.slot<List<Challenge>>(
 )
 
 live bests =
-  storage.slot<List<Entry>>("bests", [], from_text: read_entries, on.outside_change: save_bests())
+  storage.slot<List<Test>>("bests", [], from_text: read_tests, on.outside_change: save_bests())
 
 // Storage has no lock, so another tab's save can cross with this one's and write over it. These are
 // what this tab then puts back.
 var tab_medals = List<Challenge>()
-var tab_bests = List<Entry>()
+var tab_bests = List<Test>()
 
 pub live is_complete = the_six.all(it => has_passed(it.challenge))
 
@@ -45,9 +45,9 @@ fn add_medal(edit medals: List<Challenge>, earned: Challenge) {
   if not medals.has(earned) { medals.push(earned) }
 }
 
-pub fn best_of(challenge: Challenge) -> Entry? { best_in(@bests.value, challenge) }
+pub fn best_of(challenge: Challenge) -> Test? { best_in(@bests.value, challenge) }
 
-pub fn keep_bests(tests: [Entry]) {
+pub fn keep_bests(tests: [Test]) {
   @tab_bests = bests_after(@tab_bests, tests)
   @bests.read_again()
   save_bests()

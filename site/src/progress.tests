@@ -1,5 +1,6 @@
 import json
 import test_tabs { BrowserTab, css, open_tab, wait }
+import ./entry { Entry }
 import ./steps { finish_thirty_tests, follow_link, open_design, run_trials, text_of }
 
 with test_tabs
@@ -115,14 +116,15 @@ test "whatever is written over a tab's pass, the higher score and every medal en
   set_time_limit(120s)
   tab = open_design("AAAAAB-BBBBBP-97")
   run_trials(tab)
-  earned = json.decode<List<Entry>>(tab.stored(:local, "bests") else "")[0]
+  earned = json.decode<List<Test>>(tab.stored(:local, "bests") else "")[0]
   tab.store(:local, "logbook", "[]")
-  for challenge in the_six.map(it => it.challenge) {
+  for named in the_six {
+    challenge = named.challenge
     for on_time in [earned.on_time - 1, earned.on_time + 1] {
-      other = Entry { ..earned, challenge, on_time }
-      tab.store(:local, "bests", json.encode<List<Entry>>([other]))
+      other = Test { ..earned, named, on_time }
+      tab.store(:local, "bests", json.encode<List<Test>>([other]))
       tab.store(:local, "passed", json.encode<List<Challenge>>([challenge]))
-      kept = json.decode<List<Entry>>(tab.stored(:local, "bests") else "")
+      kept = json.decode<List<Test>>(tab.stored(:local, "bests") else "")
       medals = json.decode<List<Challenge>>(tab.stored(:local, "passed") else "")
       expect kept.has(earned) == (challenge != :about_thirty or earned.on_time > on_time)
       expect kept.has(other) == (challenge != :about_thirty or on_time > earned.on_time)
