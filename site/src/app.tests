@@ -43,7 +43,7 @@ test "at 1280 by 800, the chosen name, the machine and its buttons are in view, 
     for chosen in [listed[listed.size / 2], listed[listed.size - 1]] {
       tab.store(:local, "challenge", json.encode(chosen.challenge))
       tab.reload()
-      expect chosen_name(tab) == chosen.name
+      expect chosen_name(tab) == chosen.name.exact()
       name = css(".challenges [aria-selected=true] .title")
       expect not tab.overflows_horizontally(name)
       for target in [name, css("#board")]

@@ -1,5 +1,6 @@
-import ./challenge { Name, Named, the_six }
+import ./challenge { Named, the_six }
 import ./design { Design }
+import ./name { Name }
 import ./terms { Terms }
 
 // The six, and six own ones that each differ from one of them by a condition.

@@ -49,7 +49,7 @@ view Title(named: Named) {
   if progress.has_passed(named.challenge) {
     <span class="medal" role="img" aria-label="Passed:"><Icon name={icons.bell_ring}/></span>
   }
-  <span class="title">{wording.one_line(named.name)}</span>
+  <span class="title">{named.name}</span>
 }
 
 pub view Brief(...section) {

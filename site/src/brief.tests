@@ -117,15 +117,16 @@ test "with eighteen challenges of the widest names, the chosen one is in view on
     name: "{"W".repeat(22)}{index + 10}",
   }))
 
+  last_name = own[11].name.exact()
   store_list(tab, own)
-  tab.click(own[11].name)
+  tab.click(last_name)
   run_trials(tab)
   shown = ":is(.picker, .challenges [aria-selected=true]) .title"
   for width in [1160, 769, 768, 320, 390] {
     tab.resize(width, 667)
     tab.hover(css("h1"))
     if width == 390 { tab.reload() }
-    expect text_of(tab, shown) == own[11].name and is_in_view(tab, css(shown), width, 667)
+    expect text_of(tab, shown) == last_name and is_in_view(tab, css(shown), width, 667)
     expect not tab.overflows_horizontally(css("html")) and tab.is_visible("New challenge")
   }
 
@@ -138,6 +139,6 @@ test "with eighteen challenges of the widest names, the chosen one is in view on
 
   // This scrolls far down the page.
   tab.click("Restore test 1")
-  expect text_of(tab, shown) == own[11].name and is_in_view(tab, css(shown), 390, 667)
+  expect text_of(tab, shown) == last_name and is_in_view(tab, css(shown), 390, 667)
   expect not tab.bounding_box(css("#board")).overlaps(tab.bounding_box(css(".phone-bar")))
 }

@@ -1,14 +1,10 @@
 // The six ways in which people are asked to ring the bell after about thirty shakes, and those
 // that they set for themselves.
 import json { Json }
-import unicode
 import ./design { Design }
+import ./name { Name }
 import ./tally { Tally, Target }
 import ./terms { Terms }
-
-pub const max_name_length = 24
-
-pub type Name = Text where 1 <= it.char_count() <= max_name_length and unicode.trim(it) == it
 
 // A challenge is its terms. Its name is no part of it, so whatever is kept for a challenge belongs
 // to those terms under any name.

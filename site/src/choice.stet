@@ -4,7 +4,6 @@ import ./challenge { Challenge, Named, the_six }
 import ./experiment
 import ./listing
 import ./saving
-import ./wording
 
 // Where a challenge comes from, when it may not be listed yet.
 pub type Source = form | link | link_with_design | restore
@@ -51,11 +50,12 @@ fn may_expect_new(named: Named, source: Source) -> Bool {
 }
 
 fn say_already_listed() {
-  toasts.show("Those terms are already listed, as {wording.quoted(@chosen.name)}.")
+  toasts.show("Those terms are already listed, as “{@chosen.name}”.")
 }
 
 // Saves an edit to an own challenge. Returns false, and changes nothing, if it's no longer listed.
-pub fn correct_challenge(was: Named, now: Named) -> Bool {
+pub fn correct_challenge(was: Named, typed: Named) -> Bool {
+  now = Named { ..typed, name: was.name.retyped_as(typed.name) }
   if now == was { return true }
   refusal = listing.correct(was, now)
   if refusal == :not_listed { return false }

@@ -1,7 +1,8 @@
 // A challenge as it's typed in the form or written in a link, before it has been checked.
 import unicode
-import ./challenge { Challenge, Name, Named }
+import ./challenge { Challenge, Named }
 import ./design { Quota }
+import ./name { Name }
 import ./tally { Percent, Target, WindowEnd }
 import ./terms { Terms, TrayLimit }
 
@@ -51,7 +52,7 @@ pub fn Draft.checked(self) -> Named? {
 
 // Every name and all terms can be typed, and are then read as themselves.
 pub proof fn reads_back(named: Named) {
-  claim Draft(named.name, named.challenge.terms()).checked() == named
+  claim Draft(named.name.exact(), named.challenge.terms()).checked() == named
 }
 
 pub fn Draft.problem(self, field: Field) -> Text? {

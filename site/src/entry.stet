@@ -3,8 +3,9 @@ import fields
 import format
 import json { Json }
 import ./batch { Batch }
-import ./challenge { Challenge, Name, Named, the_six }
+import ./challenge { Challenge, Named, the_six }
 import ./design { Design }
+import ./name { Name }
 import ./notation
 import ./readable
 

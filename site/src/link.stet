@@ -49,7 +49,7 @@ pub fn query_for(named: Named, design: Design?) -> Text {
   if word_for(named.challenge) is some(word) {
     add_part(edit query, "challenge", word)
   } else {
-    add_draft(edit query, Draft(named.name, named.challenge.terms()))
+    add_draft(edit query, Draft(named.name.exact(), named.challenge.terms()))
     proof draft.reads_back(named)
   }
 

@@ -6,7 +6,6 @@ import widgets/toasts
 import ./challenge { Challenge, Named }
 import ./readable
 import ./roster { Refusal, Roster }
-import ./wording { quoted }
 
 // `own` has someone's own challenges, and `changes` the id of each change that has been dealt with.
 // That's how a tab tells a challenge that was removed on purpose from one that was written over.
@@ -95,11 +94,11 @@ fn Saved.apply(edit self, id: Str, change: Change) {
 fn complain(change: Change, refusal: Refusal) {
   complaint = match (change, refusal) {
     (:add(named), :full) =>
-      "There's no room for {quoted(named.name)}. Remove one of your twelve challenges first."
+      "There's no room for “{named.name}”. Remove one of your twelve challenges first."
     (:correct(was, _), :not_listed) =>
-      "Another tab has removed {quoted(was.name)} or changed its terms, so your edit wasn't saved."
+      "Another tab has removed “{was.name}” or changed its terms, so your edit wasn't saved."
     (:correct(was, _), :already_listed) =>
-      "Another tab has just listed those terms, so {quoted(was.name)} wasn't changed."
+      "Another tab has just listed those terms, so “{was.name}” wasn't changed."
     // Nothing is lost if another tab has added the same terms.
     else => return
   }

@@ -280,7 +280,7 @@ test "a tab that only hears of a change to the list saves nothing that other tab
     var changed = copy listed
     changed.apply("other", change)
     tab.store(:local, "challenges", json.encode(changed))
-    expect own_names(tab) == changed.own.map(it => it.name) and saved_in(tab) == changed
+    expect own_names(tab) == changed.own.map(it => Text(it.name)) and saved_in(tab) == changed
     expect tab.stored_keys(:local).size == others.size + 1
     expect others.map(key => tab.stored(:local, key)) == before
   }
@@ -449,9 +449,9 @@ test "a name keeps its line breaks through an edit that leaves it alone, and thr
   tab.type("% of trials", "60")
   tab.click("Save")
   tab.click("Restore test 1")
-  expect saved_in(tab).own.map(it => it.name) == [name, name]
+  expect saved_in(tab).own.map(it => Text(it.name)) == [name, name]
   edit_to(tab, slow)
-  expect saved_in(tab).own.map(it => it.name) == [name, "Slow"]
+  expect saved_in(tab).own.map(it => Text(it.name)) == [name, "Slow"]
 }
 
 test "a name loses its line breaks only by an edit that changes how it looks" {

@@ -106,7 +106,7 @@ pub view Logbook(...section) {
 // Names may repeat, so an own challenge has its terms too.
 view ChallengeCell(named: Named) {
   <div class="title">
-    <div>{wording.one_line(named.name)}</div>
+    <div>{named.name}</div>
     if named.challenge is :own(terms) { <small class="muted">{wording.summary(terms)}</small> }
   </div>
 }

@@ -35,7 +35,7 @@ pub view ChallengeDialog() {
 view Form(purpose: Purpose) {
   var draft = match purpose {
     :adding => Draft("", choice.chosen.challenge.terms())
-    :editing(was) => Draft(wording.one_line(was.name), was.challenge.terms())
+    :editing(was) => Draft("{was.name}", was.challenge.terms())
   }
 
   var has_tried = false
@@ -54,9 +54,6 @@ view Form(purpose: Purpose) {
     named = @draft.checked() else return
     is_done = match purpose {
       :adding => choice.take_on(named, :form)
-      // The field shows line breaks as spaces, which mustn't count as a renaming.
-      :editing(was) if named.name == wording.one_line(was.name) =>
-        choice.correct_challenge(was, Named { ..named, name: was.name })
       :editing(was) => choice.correct_challenge(was, named)
     }
 

@@ -163,7 +163,7 @@ test "the six can't be edited, and a refused, canceled or empty edit changes not
   set_time_limit(120s)
   tab = open_tab("/")
   for built_in in challenge.the_six {
-    tab.click(built_in.name)
+    tab.click(built_in.name.exact())
     expect not tab.is_visible("Edit this challenge")
   }
 

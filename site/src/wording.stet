@@ -10,28 +10,6 @@ pub fn name_of(place: Place) -> Text {
   if place == :pan { "the pan" } else { "tray {letter(place)}" }
 }
 
-// All of Unicode's. The pair comes first, since it's one break.
-const line_breaks: List<Text> = [
-  "\r\n",
-  "\n",
-  "\r",
-  "\u{b}",
-  "\u{c}",
-  "\u{85}",
-  "\u{2028}",
-  "\u{2029}",
-]
-
-// A challenge's name as it's shown. One from a link may have line breaks, which look like spaces.
-pub fn one_line(name: Str) -> Text {
-  var shown: Text = name
-  for line_break in line_breaks { shown = shown.replace(line_break, " ") }
-  shown
-}
-
-// The same, for the middle of a sentence.
-pub fn quoted(name: Str) -> Text { "“{one_line(name)}”" }
-
 // What someone should know before they run this design, if anything.
 pub fn warning(dead_ends: [Size]) -> Text? {
   if dead_ends.is_empty() { return none }
