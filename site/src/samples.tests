@@ -5,6 +5,7 @@ import ./draft { Draft }
 
 pub const egg_timer = Draft { name: "Egg timer", first: "8", last: "12", share: "90", trays: "2" }
 pub const slow = Draft { name: "Slow", first: "45", last: "55", share: "70" }
+pub const slower = Draft { ..slow, name: "Slower" }
 
 // An own challenge, "Timer 5" for one, whose window is just that shake.
 pub fn timer(shake: Int) -> Draft {

@@ -97,12 +97,15 @@ pub fn chosen_name(tab: BrowserTab) -> Text { text_of(tab, ".challenges [aria-se
 // The names that are listed after the six.
 pub fn own_names(tab: BrowserTab) -> List<Text> { tab.texts(css(".challenges [role=tab]"))[6..] }
 
-data StoredList is Json { own: List<Named> = [], changes: List<Text>? = none }
+pub data StoredList is Json { own: List<Named> = [], changes: List<Text>? = none }
+
+pub fn stored_list(tab: BrowserTab) -> StoredList {
+  json.decode<StoredList>(tab.stored(:local, "challenges") else "\{}")
+}
 
 // Makes these the own challenges, as another tab would after hearing of every change so far.
 pub fn store_list(tab: BrowserTab, own: [Named]) {
-  stored = json.decode<StoredList>(tab.stored(:local, "challenges") else "\{}")
-  tab.store(:local, "challenges", json.encode(StoredList { ..stored, own }))
+  tab.store(:local, "challenges", json.encode(StoredList { ..stored_list(tab), own }))
 }
 
 // Whether the chosen challenge shows a medal, and whether it shows a best.
@@ -124,4 +127,12 @@ pub fn finish_thirty_tests(tab: BrowserTab) {
   }
 
   expect not (tab.stored(:local, "logbook") else "").contains("AAAAAB")
+}
+
+pub fn says_no_room(tab: BrowserTab, name: Str) -> Bool {
+  tab.is_visible("There's no room for “{name}”. Remove one of your twelve challenges first.")
+}
+
+pub fn says_edit_was_not_saved(tab: BrowserTab) -> Bool {
+  tab.is_visible("Another tab has removed “Slow” or changed its terms, so your edit wasn't saved.")
 }
