@@ -91,12 +91,12 @@ pub view Logbook(...section) {
           "number" => "Test {test.number}"
           "named.name" => <ChallengeCell named={test.named}/>
           "design.trays" => <span class="chutes">{wording.chutes(test.design)}</span>
+          "design.quota" => "{test.design.quota}"
           "on_time" => "{wording.share_of_trials(test.on_time)}"
           "is_passed" => <span class="badge" class.success={test.is_passed}>
             if test.is_passed { "Passed" } else { "Not passed" }
           </span>
-          "buttons" => <RowButtons test={test}/>
-          else => "{@table.cell_text(test, field)}"
+          else => <RowButtons test={test}/>
         }
       }
     </data_table.Table>
