@@ -1,9 +1,9 @@
 import json
-import test_tabs { css, open_blank_tab, open_tab, role }
+import test_tabs { becomes_true, css, open_blank_tab, open_tab, role }
 import ./challenge { the_six }
 import ./draft { Draft }
 import ./samples { named, timer }
-import ./steps { chosen_name, copy_by, is_in_view, open_design, run_trials, store_list }
+import ./steps { chosen_name, copy_by, is_in_view, open_design, run_trials, store_list, text_of }
 
 with test_tabs
 
@@ -12,6 +12,24 @@ test "the page opens on one tray of a hundred dice, whose sixes go to the pan" {
   expect tab.count(css("#dice .die")) == 100 and tab.count(css(".socket")) == 100
   expect tab.texts(css("#board .count")) == ["100", "0"]
   expect tab.attribute(css("[data-chute=AP] .die"), "data-face") == "6"
+}
+
+test "README.md's example runs as shown" {
+  set_time_limit(120s)
+  tab = open_tab("/")
+  tab.set_frame_rate(4)
+  run_trials(tab)
+  expect text_of(tab, ".outcome, .long-run")
+    == "Not yet: it needs 80% on time. | In the long run, 56.2% are on time."
+  tab.click("Add a tray")
+  expect tab.count(css(".flag")) == 1
+  tab.click("6 to the pan")
+  expect tab.count(css(".flag")) == 0
+  for target in [role(:tab, "A"), "6 to tray B"] { tab.click(target) }
+  for _ in 0..3 { tab.click("One die fewer") }
+  tab.click("Run")
+  expect becomes_true(40s, () => tab.count(css(".score")) == 1)
+  expect text_of(tab, ".outcome, .long-run") == "Passed. | In the long run, 89.2% are on time."
 }
 
 test "the largest machine and its results fit a phone, a tablet and a laptop" {
